@@ -1,0 +1,3 @@
+// Drives a cheese recipe's steps from the clock and the curd's pH.
+
+pub module
