@@ -14,3 +14,5 @@ pub type Trigger = recipes.Trigger
 pub type Step = recipes.Step
 pub type Recipe = recipes.Recipe
 pub type BadRecipe = recipes.BadRecipe
+pub type BadLine = recipes.BadLine
+pub type LineProblem = recipes.LineProblem

@@ -1,5 +1,7 @@
 // A recipe's steps, and what each of them waits for.
 
+import time
+
 pub type Hundredths = Decimal(2)
 pub type Ph = Hundredths where 0 <= it <= 14
 pub type Gap = Duration where it >= 0s
@@ -45,4 +47,62 @@ pub fn Recipe.new(take steps: List<Step>) -> Recipe fails BadRecipe {
   }
 
   Recipe { steps }
+}
+
+pub type LineProblem = not_a_step | bad_gap(Text) | bad_ph(Text)
+pub data BadLine { line_number: Int, problem: LineProblem }
+
+BadLine is Shown {
+  fn text(self) -> Text {
+    why = match @problem {
+      :not_a_step => "write \"NAME: after 10m\" or \"NAME: at pH 6.2, expected after 1h\""
+      :bad_gap(text) => "\"{text}\" isn't a length of time, such as 10m or 1h30m"
+      :bad_ph(text) => "\"{text}\" isn't a pH from 0 to 14, with at most two decimal places"
+    }
+
+    "line {@line_number}: {why}"
+  }
+}
+
+// Reads a recipe with a step on each line, such as "cut: after 40m" or
+// "drain: at pH 6.2, expected after 1h". It skips blank lines, and those that begin with #.
+pub fn Recipe.parse(text: Str) -> Recipe fails BadLine | BadRecipe {
+  var steps = List<Step>()
+
+  // Some editors begin a file with a byte-order mark, which would end up in the first name.
+  for index, line in text.trim_prefix("\u{feff}").lines() {
+    if line.is_blank() or line.trim().starts_with("#") { continue }
+    step = parse_step(line) catch problem { fail BadLine { line_number: index + 1, problem } }
+    steps.push(step)
+  }
+
+  Recipe.new(steps)
+}
+
+fn parse_step(line: Str) -> Step {
+  (name, rest) = line.cut(':')
+  trigger = rest else fail LineProblem.not_a_step
+  if name.is_blank() { fail LineProblem.not_a_step }
+  Step { name: name.trim(), trigger: parse_trigger(trigger) }
+}
+
+fn parse_trigger(text: Str) -> Trigger {
+  if text_after("after", text) is some(gap) { return :after(parse_gap(gap)) }
+
+  (condition, estimate) = text.cut(',')
+  target = text_after("at pH", condition) else fail LineProblem.not_a_step
+  expected = text_after("expected after", estimate else "") else fail LineProblem.not_a_step
+  :at_ph(parse_ph(target), parse_gap(expected))
+}
+
+fn text_after(keyword: Str, text: Str) -> Text? { (try text.trim().strip_prefix(keyword)).trim() }
+
+fn parse_gap(text: Str) -> Gap {
+  duration = time.parse_duration(text) else fail LineProblem.bad_gap(text)
+  Gap.of(duration) else fail LineProblem.bad_gap(text)
+}
+
+fn parse_ph(text: Str) -> Ph {
+  number = Hundredths.read(text) else fail LineProblem.bad_ph(text)
+  Ph.of(number) else fail LineProblem.bad_ph(text)
 }

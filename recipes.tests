@@ -1,3 +1,5 @@
+import time
+
 fn timed(name: Str) -> Step { Step { name, trigger: :after(5m) } }
 
 test "a recipe keeps its steps in order" {
@@ -8,3 +10,52 @@ test "a recipe keeps its steps in order" {
 expect Recipe.new([]) fails :no_steps
 expect Recipe.new([timed("cut"), timed(" ")]) fails :unnamed_step
 expect Recipe.new([timed("turn"), timed("salt"), timed("turn")]) fails :repeated_name("turn")
+
+test "a recipe is read from text" {
+  text = "\u{feff}# Cheddar\r\n\r\ncut: after 40m\r\n  turn #1 :at pH 6.2 ,  expected after 1h 30m"
+  expect Recipe.parse(text).steps == [
+    Step { name: "cut", trigger: :after(40m) },
+    Step { name: "turn #1", trigger: :at_ph(6.2, 90m) },
+  ]
+}
+
+test "any trigger reads back as it was written" (trigger: Trigger) {
+  text = match trigger {
+    :after(gap) => "after {time.format_duration(gap)}"
+    :at_ph(target, gap) => "at pH {target}, expected after {time.format_duration(gap)}"
+  }
+
+  expect Recipe.parse("cut: {text}").steps == [Step { name: "cut", trigger }]
+}
+
+// Returns what's wrong with a line, when it's the third of a recipe.
+fn problem_with(line: Str) -> LineProblem? {
+  _ = Recipe.parse("stir: after 1m\n\n{line}") catch BadLine(bad) {
+    expect bad.line_number == 3
+    return bad.problem
+  }
+
+  none
+}
+
+test problem_with {
+  "cut: after 0s"                       => none
+  "cut after 40m"                       => :not_a_step
+  ": after 40m"                         => :not_a_step
+  "cut: soon"                           => :not_a_step
+  "cut: at pH 6.2"                      => :not_a_step
+  "cut: after 40"                       => :bad_gap("40")
+  "cut: after -5m"                      => :bad_gap("-5m")
+  "cut: after 5m, at pH 6"              => :bad_gap("5m, at pH 6")
+  "cut: at pH 6.2, expected after"      => :bad_gap("")
+  "cut: at pH 62, expected after 1h"    => :bad_ph("62")
+  "cut: at pH -1, expected after 1h"    => :bad_ph("-1")
+  "cut: at pH 6.205, expected after 1h" => :bad_ph("6.205")
+  "cut: at pH 6,2, expected after 1h"   => :not_a_step
+}
+
+expect Recipe.parse("# Nothing yet\n") fails BadRecipe.no_steps
+expect Recipe.parse("turn: after 1h\nturn : after 2h") fails BadRecipe.repeated_name("turn")
+
+expect "{BadLine { line_number: 3, problem: :bad_gap("40") }}"
+  == `line 3: "40" isn't a length of time, such as 10m or 1h30m`
