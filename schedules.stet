@@ -1,0 +1,103 @@
+// Decides when each step of a batch begins. It's given the time, and runs no actions itself.
+
+import ./recipes { Ph, Recipe, Step }
+
+// What the first unfinished step is doing.
+pub type Activity = waiting | running | failed(reason: Text)
+
+// What prompted the controller's call.
+pub type Cue = tick | reading(Ph) | retry(name: Text)
+
+// The completed steps are always the first few, so `completed_at.size` is the current step's index.
+pub type Schedule {
+  pub readonly steps: List<Step>,
+  pub readonly started: Moment,
+  pub readonly now: Moment,
+  pub readonly completed_at: List<Moment> = [],
+  pub readonly activity: Activity = :waiting,
+}
+  claim @completed_at.size <= @steps.size
+  claim @activity is :waiting or @completed_at.size < @steps.size
+  claim @started <= @now and every at in @completed_at { at <= @now }
+
+pub fn Schedule.new(recipe: Recipe, now: Moment) -> Schedule {
+  claim result.steps == recipe.steps and result.started == now and result.now == now
+  claim result.completed_at.is_empty() and result.activity is :waiting
+
+  Schedule { steps: recipe.steps, started: now, now }
+}
+
+pub fn Schedule.is_finished(self) -> Bool {
+  claim result == (@completed_at.size == @steps.size)
+
+  @completed_at.size >= @steps.size
+}
+
+// Ignores a time that's earlier than one it has seen, so that steps never complete out of order.
+pub fn Schedule.set_time(edit self, now: Moment) {
+  claim identical(self, Schedule { ..old self, now: max(old @now, now) })
+
+  @now = max(@now, now)
+}
+
+// Begins the current step if it's ready, and returns its index. The caller then has to run its
+// action, and call `end`.
+pub fn Schedule.begin(edit self, cue: Cue) -> Size? {
+  claim (result is not none) == (old self).should_begin(cue)
+  claim if result is some(index) {
+    index == @completed_at.size and identical(self, Schedule { ..old self, activity: :running })
+  } else {
+    identical(self, old self)
+  }
+
+  if not @is_ready(cue) { return none }
+  @activity = :running
+  @completed_at.size
+}
+
+fn Schedule.is_ready(self, cue: Cue) -> Bool {
+  step = @steps.get(@completed_at.size) else return false
+  match (@activity, cue) {
+    (:failed(_), :retry(name)) => name == step.name
+    (:waiting, :tick | :reading(_)) => match step.trigger {
+      :after(gap) => @now - (@completed_at.last() else @started) >= gap
+      :at_ph(target, _) => cue is :reading(ph) and ph <= target
+    }
+    else => false
+  }
+}
+
+pub type Outcome = succeeded | failed(reason: Text)
+
+// Records how the running step's action ended.
+pub fn Schedule.end(edit self, outcome: Outcome) {
+  require @activity is :running
+  claim @steps == old @steps and @started == old @started and @now == old @now
+  claim match outcome {
+    :succeeded => @completed_at == old @completed_at + [@now] and @activity is :waiting
+    :failed(reason) => @completed_at == old @completed_at and @activity == :failed(reason)
+  }
+
+  match outcome {
+    :succeeded => {
+      @activity = :waiting
+      @completed_at.push(@now)
+    }
+    :failed(reason) => @activity = :failed(reason)
+  }
+}
+
+// The rule for beginning a step, in the recipe's terms.
+pub spec fn Schedule.should_begin(self, cue: Cue) -> Bool {
+  index = @completed_at.size
+  if index >= @steps.size { return false }
+  if cue is :retry(name) {
+    return @activity is :failed(_) and @steps[index].name == name
+  }
+
+  since = if index == 0 { @started } else { @completed_at[index - 1] }
+  @activity is :waiting and match @steps[index].trigger {
+    :after(gap) => @now - since >= gap
+    :at_ph(target, _) => cue is :reading(ph) and ph <= target
+  }
+}
