@@ -4,7 +4,9 @@ pub module
 
 must only panic explicitly
 
+import ./plans
 import ./recipes
+import ./schedules { Cue, Outcome, Schedule }
 
 pub type Hundredths = recipes.Hundredths
 
@@ -16,3 +18,114 @@ pub type Recipe = recipes.Recipe
 pub type BadRecipe = recipes.BadRecipe
 pub type BadLine = recipes.BadLine
 pub type LineProblem = recipes.LineProblem
+pub type Plan = plans.Plan
+pub type Row = plans.Row
+pub type Status = plans.Status
+
+// The time that batches run by. It mustn't jump, since a jump forward would cut a wait short.
+pub port BatchClock {
+  now() -> Moment
+}
+
+// The real clock. It reads the wall clock once and counts from there, so that correcting the
+// computer's time doesn't affect a batch.
+pub type SteadyClock { wall: Moment, monotonic: MonotonicTime }
+
+pub fn SteadyClock.new() -> SteadyClock uses Clock {
+  SteadyClock { wall: Clock.now(), monotonic: Clock.monotonic() }
+}
+
+pub SteadyClock is BatchClock {
+  fn now(self) -> Moment uses Clock { @wall + (Clock.monotonic() - @monotonic) }
+}
+
+// What the maker watches. Its operations can't wait, so that a display can't hold up a step.
+pub port Board {
+  // Called when a batch starts, and whenever its plan changes.
+  show(plan: Plan)
+}
+
+// Does a step's work. The step is complete when its action returns.
+pub type Action = later fn() fails ActionFailed
+pub data ActionFailed { reason: Text }
+
+// The controller's actions, by the name of their step. One set can serve many recipes and batches.
+pub type Actions { by_step: Map<Text, Action> }
+
+pub type BadActions = already_registered(step: Text) | missing(step: Text)
+
+BadActions is Shown {
+  fn text(self) -> Text {
+    match self {
+      :already_registered(step) => "the step \"{step}\" already has an action"
+      :missing(step) => "the step \"{step}\" has no action"
+    }
+  }
+}
+
+pub fn Actions.new() -> Actions { Actions { by_step: Map() } }
+
+pub fn Actions.register(edit self, step: Str, take action: Action) fails BadActions {
+  if @by_step.has(step) { fail :already_registered(step) }
+  @by_step[step] = action
+}
+
+// One run of a recipe. It's unique because a copy would run the remaining actions a second time.
+pub unique type Batch {
+  schedule: Schedule,
+  actions: List<Action>,    // In the order of the steps.
+  pub readonly plan: Plan,  // The one that's on the board.
+}
+  claim @actions.size == @schedule.steps.size
+
+// Starts the first step's wait, and shows the plan. No action runs until the next call.
+pub fn Batch.start(recipe: Recipe, actions: Actions) -> Batch fails BadActions
+    uses BatchClock, Board {
+  var in_order = List<Action>()
+  for step in recipe.steps {
+    action = actions.by_step.get(step.name) else fail :missing(step.name)
+    in_order.push(action)
+  }
+
+  schedule = Schedule.new(recipe, BatchClock.now())
+  plan = plans.of(schedule)
+  Board.show(plan)
+  Batch { schedule, actions: in_order, plan }
+}
+
+pub fn Batch.is_finished(self) -> Bool { @schedule.is_finished() }
+
+// Reads the clock, and runs the timed steps that are due.
+pub fn Batch.tick(edit self) uses BatchClock, Board, tasks { @advance(:tick) }
+
+// Does what `tick` does, with a pH that was just measured. The reading only counts for the step
+// that's waiting now, since a later step needs one from after its predecessor's action.
+pub fn Batch.feed_ph(edit self, ph: Ph) uses BatchClock, Board, tasks { @advance(:reading(ph)) }
+
+// Runs steps until it comes to one that isn't ready.
+fn Batch.advance(edit self, first_cue: Cue) {
+  var cue = first_cue
+  @schedule.set_time(BatchClock.now())
+  while @schedule.begin(cue) is some(index) {
+    // An action may take minutes, and the maker shouldn't wait that long for the revised plan.
+    @show_plan()
+    outcome = perform(index, @actions)
+    @schedule.set_time(BatchClock.now())
+    @schedule.end(outcome)
+    cue = :tick
+  }
+
+  @show_plan()
+}
+
+fn Batch.show_plan(edit self) {
+  plan = plans.of(@schedule)
+  if plan == @plan { return }
+  Board.show(plan)
+  @plan = plan
+}
+
+fn perform(index: Size, actions: [Action]) -> Outcome {
+  actions[index]() catch failure { return :failed(failure.reason) }
+  :succeeded
+}

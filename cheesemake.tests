@@ -1,0 +1,112 @@
+import clock { FakeClock }
+import runs
+import tasks
+
+with cheesemake
+
+// Stands for the creamery's equipment.
+port Machines {
+  operate(step: Str) -> Bool
+}
+
+shared type FakeMachines {
+  operated: List<Text> = [],
+  is_jammed: Bool = false,
+  takes: Duration = 0s,
+}
+
+FakeMachines is Machines {
+  fn operate(edit self, step: Str) -> Bool {
+    @operated.push(step)
+    BatchClock.advance(@takes)
+    not @is_jammed
+  }
+}
+
+with Machines = FakeMachines {}
+
+fn operate(step: Str) {
+  if not Machines.operate(step) { fail ActionFailed { reason: "jammed" } }
+}
+
+fn actions_for(recipe: Recipe) -> Actions {
+  var actions = Actions.new()
+  for step in recipe.steps { actions.register(step.name, () => operate(step.name)) }
+  actions
+}
+
+fn start(text: Str) -> Batch {
+  recipe = Recipe.parse(text)
+  Batch.start(recipe, actions_for(recipe))
+}
+
+fn minutes(plan: Plan) -> List<Int> { plan.rows.map(row => (row.at - plan.started) / 1m) }
+fn statuses(plan: Plan) -> List<Status> { plan.rows.map(row => row.status) }
+
+test "each action runs once, in order" {
+  runs.keeping(() => {
+    var batch = start("cut: after 40m\nstir: after 0s\ndrain: at pH 6.2, expected after 1h")
+    BatchClock.advance(39m)
+    batch.tick()
+    expect Machines.operated == []
+
+    BatchClock.advance(1m)
+    batch.tick()
+    batch.tick()
+    expect Machines.operated == ["cut", "stir"] and not batch.is_finished()
+
+    batch.feed_ph(6.2)
+    batch.feed_ph(6.1)
+    expect Machines.operated == ["cut", "stir", "drain"] and batch.is_finished()
+  })
+}
+
+test "a late tick doesn't run the later steps in a rush" {
+  runs.keeping(() => {
+    var batch = start("cut: after 40m\nstir: after 5m")
+    BatchClock.advance(2h)
+    batch.tick()
+    expect Machines.operated == ["cut"] and minutes(batch.plan) == [120, 125]
+  })
+}
+
+test "one reading fires one pH step" {
+  runs.keeping(() => {
+    var batch = start("drain: at pH 6.2, expected after 1h\nmill: at pH 5.4, expected after 2h")
+    batch.feed_ph(5.0)
+    expect Machines.operated == ["drain"]
+  })
+}
+
+test "the maker sees the revised plan before a slow action, and again after it" {
+  runs.keeping(() => {
+    Machines.takes = 10m
+    var batch = start("drain: at pH 6.2, expected after 1h\nturn: after 15m")
+    BatchClock.advance(45m)
+    batch.feed_ph(6.3)
+    batch.feed_ph(6.2)
+    expect Board.plans.map(minutes) == [[60, 75], [45, 60], [55, 70]]
+    expect statuses(Board.plans[1]) == [:running, :upcoming]
+  })
+}
+
+test "a step needs exactly one action" {
+  runs.keeping(() => {
+    var actions = actions_for(Recipe.parse("cut: after 1m\nsalt: after 1m"))
+    expect actions.register("cut", () => {}) fails :already_registered("cut")
+    expect Batch.start(Recipe.parse("cut: after 1m\nstir: after 1m"), actions) fails :missing(
+      "stir"
+    )
+    expect Board.plans.is_empty()
+    expect Batch.start(Recipe.parse("cut: after 1m"), actions) succeeds
+  })
+}
+
+test "the real clock ignores a change to the computer's time" with Clock = FakeClock.new() {
+  Clock.jump_after(1m, each(3h, -3h))
+  with BatchClock = SteadyClock.new() {
+    before = BatchClock.now()
+    _ = tasks.sleep(10m)
+    expect 10m <= BatchClock.now() - before < 10m + 1s
+  }
+}
