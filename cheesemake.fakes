@@ -10,10 +10,11 @@ pub FakeBatchClock is BatchClock {
 }
 
 // Keeps all that the maker was shown, oldest first.
-pub shared type FakeBoard { pub plans: List<Plan> = [] }
+pub shared type FakeBoard { pub plans: List<Plan> = [], pub alerts: List<Alert> = [] }
 
 pub FakeBoard is Board {
   fn show(edit self, plan: Plan) { @plans.push(plan) }
+  fn alert(edit self, alert: Alert) { @alerts.push(alert) }
 }
 
 with BatchClock = replaceable(FakeBatchClock {})

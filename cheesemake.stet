@@ -43,6 +43,19 @@ pub SteadyClock is BatchClock {
 pub port Board {
   // Called when a batch starts, and whenever its plan changes.
   show(plan: Plan)
+
+  // Called when the batch can't go on without someone's help.
+  alert(alert: Alert)
+}
+
+pub type Alert = action_failed(step: Text, reason: Text)
+
+Alert is Shown {
+  fn text(self) -> Text {
+    match self {
+      :action_failed(step, reason) => "\"{step}\" failed: {reason}"
+    }
+  }
 }
 
 // Does a step's work. The step is complete when its action returns.
@@ -102,6 +115,25 @@ pub fn Batch.tick(edit self) uses BatchClock, Board, tasks { @advance(:tick) }
 // that's waiting now, since a later step needs one from after its predecessor's action.
 pub fn Batch.feed_ph(edit self, ph: Ph) uses BatchClock, Board, tasks { @advance(:reading(ph)) }
 
+pub data NothingToRetry { step: Text }
+
+NothingToRetry is Shown {
+  fn text(self) -> Text { "\"{@step}\" isn't a step that has failed" }
+}
+
+// Runs a failed action again at once, and carries on from there. If it fails again, that's reported
+// as before. Naming the step keeps a second press of a button from retrying some later one.
+pub fn Batch.retry(edit self, step: Str) fails NothingToRetry uses BatchClock, Board, tasks {
+  if @failed_step() != step { fail NothingToRetry { step } }
+  @advance(:retry(step))
+}
+
+// The name of the step that's waiting for a retry, if there is one.
+pub fn Batch.failed_step(self) -> Text? {
+  if @schedule.activity is not :failed(_) { return none }
+  @schedule.steps[@schedule.completed_at.size].name
+}
+
 // Runs steps until it comes to one that isn't ready.
 fn Batch.advance(edit self, first_cue: Cue) {
   var cue = first_cue
@@ -112,6 +144,10 @@ fn Batch.advance(edit self, first_cue: Cue) {
     outcome = perform(index, @actions)
     @schedule.set_time(BatchClock.now())
     @schedule.end(outcome)
+    if outcome is :failed(reason) {
+      Board.alert(:action_failed(@schedule.steps[index].name, reason))
+    }
+
     cue = :tick
   }
 

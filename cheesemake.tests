@@ -110,3 +110,48 @@ test "the real clock ignores a change to the computer's time" with Clock = FakeC
     expect 10m <= BatchClock.now() - before < 10m + 1s
   }
 }
+
+test "a failed action is reported once, and holds up the batch" {
+  runs.keeping(() => {
+    Machines.is_jammed = true
+    var batch = start("cut: after 0s\nstir: after 0s")
+    batch.tick()
+    BatchClock.advance(1h)
+    batch.tick()
+    batch.feed_ph(4.0)
+    expect Machines.operated == ["cut"] and batch.failed_step() == "cut"
+    expect Board.alerts.map(alert => "{alert}") == [`"cut" failed: jammed`]
+    expect statuses(batch.plan) == [:failed("jammed"), :upcoming]
+  })
+}
+
+test "a retry needs no new reading, and the next gap counts from its success" {
+  runs.keeping(() => {
+    Machines.is_jammed = true
+    var batch = start("drain: at pH 6.2, expected after 1h\nturn: after 15m")
+    batch.feed_ph(6.2)
+    batch.retry("drain")
+    expect Board.alerts.size == 2
+
+    BatchClock.advance(20m)
+    Machines.is_jammed = false
+    batch.retry("drain")
+    expect Machines.operated == ["drain", "drain", "drain"] and batch.failed_step() is none
+    expect statuses(batch.plan) == [:done, :waiting] and minutes(batch.plan) == [20, 35]
+  })
+}
+
+test "only the step that failed can be retried" {
+  runs.keeping(() => {
+    var batch = start("cut: after 0s\nstir: after 1m\nturn: after 0s")
+    batch.tick()
+    BatchClock.advance(1m)
+    expect batch.retry("stir") fails NothingToRetry { step: "stir" }
+
+    Machines.is_jammed = true
+    batch.tick()
+    step = each("cut", "turn", "salt")
+    expect batch.retry(step) fails NothingToRetry { step }
+    expect Machines.operated == ["cut", "stir"]
+  })
+}
