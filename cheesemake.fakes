@@ -9,6 +9,15 @@ pub FakeBatchClock is BatchClock {
   fn now(self) -> Moment { @time }
 }
 
+// A probe that reads whatever a test last set. With none, it gives no reading.
+pub shared type FakeProbe { pub ph: Ph? = none }
+
+pub FakeProbe is Probe {
+  fn measure(self) -> Probe.measure {
+    if @ph is some(ph) { :ph(ph) } else { :no_reading }
+  }
+}
+
 // Keeps all that the maker was shown, oldest first.
 pub shared type FakeBoard { pub plans: List<Plan> = [], pub alerts: List<Alert> = [] }
 
@@ -18,4 +27,5 @@ pub FakeBoard is Board {
 }
 
 with BatchClock = replaceable(FakeBatchClock {})
+with Probe = replaceable(FakeProbe {})
 with Board = replaceable(FakeBoard {})

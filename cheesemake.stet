@@ -39,6 +39,12 @@ pub SteadyClock is BatchClock {
   fn now(self) -> Moment uses Clock { @wall + (Clock.monotonic() - @monotonic) }
 }
 
+// The pH probe in a batch's vat. One that's unplugged or out of the curd must say :no_reading,
+// since a made-up low number would fire a step.
+pub port Probe {
+  measure() within 5s -> ph(Ph) | no_reading
+}
+
 // What the maker watches. Its operations can't wait, so that a display can't hold up a step.
 pub port Board {
   // Called when a batch starts, and whenever its plan changes.
@@ -48,12 +54,13 @@ pub port Board {
   alert(alert: Alert)
 }
 
-pub type Alert = action_failed(step: Text, reason: Text)
+pub type Alert = action_failed(step: Text, reason: Text) | probe_silent(step: Text)
 
 Alert is Shown {
   fn text(self) -> Text {
     match self {
       :action_failed(step, reason) => "\"{step}\" failed: {reason}"
+      :probe_silent(step) => "\"{step}\" is waiting for a pH, but the probe gives no reading"
     }
   }
 }
@@ -88,6 +95,8 @@ pub unique type Batch {
   schedule: Schedule,
   actions: List<Action>,    // In the order of the steps.
   pub readonly plan: Plan,  // The one that's on the board.
+  // The step that a silent probe was last reported for, so that it isn't reported at every poll.
+  silence_reported_for: Text? = none,
 }
   claim @actions.size == @schedule.steps.size
 
@@ -114,6 +123,26 @@ pub fn Batch.tick(edit self) uses BatchClock, Board, tasks { @advance(:tick) }
 // Does what `tick` does, with a pH that was just measured. The reading only counts for the step
 // that's waiting now, since a later step needs one from after its predecessor's action.
 pub fn Batch.feed_ph(edit self, ph: Ph) uses BatchClock, Board, tasks { @advance(:reading(ph)) }
+
+// Feeds in the probe's reading if a step is waiting for one, and otherwise ticks. A controller can
+// call just this, every second or so.
+pub fn Batch.poll(edit self) uses BatchClock, Board, Probe, tasks {
+  // A probe that hangs mustn't delay a timed step.
+  step = @schedule.step_waiting_for_ph() else return @tick()
+
+  match Probe.measure() {
+    :ph(ph) => {
+      @silence_reported_for = none
+      @feed_ph(ph)
+    }
+    :canceled => @tick()  // The controller is stopping, and the probe isn't at fault.
+    :no_reading | :cut_short(_) | :timed_out | :malformed => {
+      if @silence_reported_for != step { Board.alert(:probe_silent(step)) }
+      @silence_reported_for = step
+      @tick()
+    }
+  }
+}
 
 pub data NothingToRetry { step: Text }
 

@@ -155,3 +155,58 @@ test "only the step that failed can be retried" {
     expect Machines.operated == ["cut", "stir"]
   })
 }
+
+test "polling reads the probe only while a step waits for it" {
+  runs.keeping(() => {
+    var batch = start("stir: after 5m\ndrain: at pH 6.2, expected after 1h")
+    Probe.ph = 6.3
+    batch.poll()
+    BatchClock.advance(5m)
+    batch.poll()
+    expect Machines.operated == ["stir"] and Probe.measure never called
+
+    batch.poll()
+    expect Machines.operated == ["stir"]
+    Probe.ph = 6.2
+    batch.poll()
+    batch.poll()
+    expect batch.is_finished() and Probe.measure.calls.size == 2
+  })
+}
+
+test "a silent probe fires nothing, and each outage is reported once" {
+  runs.keeping(() => {
+    var batch = start("drain: at pH 6.2, expected after 1h")
+    BatchClock.advance(2h)
+    Probe.measure.answer_next(each(:no_reading, :timed_out, :malformed, :cut_short(:ph(5.0))))
+    batch.poll()
+    expect Board.alerts == [:probe_silent("drain")] and minutes(batch.plan) == [120]
+    batch.poll()
+    expect Board.alerts.size == 1
+
+    Probe.ph = 6.4
+    batch.poll()
+    Probe.ph = none
+    batch.poll()
+    expect Board.alerts.size == 2 and Machines.operated == []
+  })
+}
+
+test "a silent probe is reported again for the next step, after a reading by hand" {
+  runs.keeping(() => {
+    var batch = start("drain: at pH 6.2, expected after 1h\nmill: at pH 5.4, expected after 2h")
+    batch.poll()
+    batch.feed_ph(6.2)
+    batch.poll()
+    expect Board.alerts == [:probe_silent("drain"), :probe_silent("mill")]
+  })
+}
+
+test "a canceled reading isn't blamed on the probe" {
+  runs.keeping(() => {
+    var batch = start("drain: at pH 6.2, expected after 1h")
+    Probe.measure.answer_next(:canceled)
+    batch.poll()
+    expect Board.alerts == [] and Machines.operated == []
+  })
+}

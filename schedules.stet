@@ -33,6 +33,12 @@ pub fn Schedule.is_finished(self) -> Bool {
   @completed_at.size >= @steps.size
 }
 
+// Returns the name of the current step, if all that it needs is a reading.
+pub fn Schedule.step_waiting_for_ph(self) -> Text? {
+  step = try @steps.get(@completed_at.size)
+  if @activity is :waiting and step.trigger is :at_ph(_, _) { step.name } else { none }
+}
+
 // Ignores a time that's earlier than one it has seen, so that steps never complete out of order.
 pub fn Schedule.set_time(edit self, now: Moment) {
   claim identical(self, Schedule { ..old self, now: max(old @now, now) })
