@@ -1,6 +1,6 @@
 // Fakes for a controller's own tests, which get all of them by saying `with cheesemake`.
 
-// A clock that moves only when a test, or an action in it, moves it.
+// A clock that moves only when a test, or one of its fakes, moves it.
 pub shared type FakeBatchClock { pub time: Moment = Moment.epoch() }
 
 pub fn FakeBatchClock.advance(edit self, duration: Duration) { @time += duration }

@@ -210,3 +210,31 @@ test "a canceled reading isn't blamed on the probe" {
     expect Board.alerts == [] and Machines.operated == []
   })
 }
+
+test "batches in several vats share a recipe and actions, and don't disturb each other" {
+  recipe = Recipe.parse("drain: at pH 6.2, expected after 1h\nturn: after 15m")
+  simulate(only: [], () => runs.keeping(() => {
+    var actions = Actions.new()
+    for step in recipe.steps {
+      actions.register(step.name, () => {
+        _ = tasks.sleep(1s)
+        operate(step.name)
+      })
+    }
+
+    // The last vat's curd never gets sour enough.
+    readings: List<Ph> = [6.0, 6.2, 6.4]
+    finished = tasks.map(readings, ph => {
+      var batch = Batch.start(recipe, actions)
+      for _ in 0..3 {
+        batch.feed_ph(ph)
+        BatchClock.advance(15m)
+      }
+
+      batch.is_finished()
+    })
+
+    expect finished == [true, true, false]
+    expect Machines.operated.sorted() == ["drain", "drain", "turn", "turn"]
+  }))
+}
