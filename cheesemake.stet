@@ -163,11 +163,67 @@ pub fn Batch.failed_step(self) -> Text? {
   @schedule.steps[@schedule.completed_at.size].name
 }
 
+// The rules on `advance` cover every action, since nothing else may run one.
+claim never uses perform except [Batch.advance]
+
 // Runs steps until it comes to one that isn't ready.
 fn Batch.advance(edit self, first_cue: Cue) {
+  proved require if first_cue is :retry(_) { @schedule.should_begin(first_cue) }
+  spec first = old @schedule.completed_at.size
+
+  // An action runs only when the schedule has just begun its step.
+  claim before perform(index, _) { last Schedule.begin returned some(begun) and begun == index }
+
+  // A completed step stays completed, and its action never runs again. No call runs an action
+  // twice, and one that has failed runs only for a retry.
+  claim @schedule.completed_at.size >= first
+  claim before perform(index, _) { index >= first and perform(index) never called }
+  claim before perform(_, _) { old @schedule.activity is :waiting or first_cue is :retry(_) }
+
+  // No action runs before the one ahead of it has succeeded.
+  claim before perform(index, _) { index == first or perform(index - 1) returned :succeeded }
+
+  // A step is done exactly when its action has succeeded, and a failure is kept and reported.
+  claim every index in first..@schedule.completed_at.size { perform(index) returned :succeeded }
+  claim every perform(index, _) returned outcome {
+    if outcome is :failed(reason) {
+      index == @schedule.completed_at.size and @schedule.activity == :failed(reason)
+    } else {
+      index < @schedule.completed_at.size
+    }
+  }
+
+  claim after perform(index, _) returned :failed(reason) {
+    Board.alert(:action_failed(@schedule.steps[index].name, reason)) called
+  }
+
+  // A step that's ready is run, and the call doesn't end while a timed step is due.
+  claim if (old @schedule).should_begin(first_cue) { perform(first) called }
+  claim not @schedule.should_begin(:tick)
+
+  // The plan is up to date afterward.
+  claim @plan == plans.of(@schedule)
+
   var cue = first_cue
   @schedule.set_time(BatchClock.now())
   while @schedule.begin(cue) is some(index) {
+    invariant if perform called {
+      cue is :tick
+    } else {
+      cue == first_cue
+        and @schedule.activity == old @schedule.activity
+        and @schedule.completed_at.size == first
+    }
+
+    invariant if perform called { old @schedule.activity is :waiting or first_cue is :retry(_) }
+    invariant every perform(earlier, _) returned outcome {
+      if outcome is :failed(reason) {
+        earlier == @schedule.completed_at.size and @schedule.activity == :failed(reason)
+      } else {
+        earlier < @schedule.completed_at.size
+      }
+    }
+
     // An action may take minutes, and the maker shouldn't wait that long for the revised plan.
     @show_plan()
     outcome = perform(index, @actions)
@@ -191,6 +247,8 @@ fn Batch.show_plan(edit self) {
 }
 
 fn perform(index: Size, actions: [Action]) -> Outcome {
+  require index < actions.size
+
   actions[index]() catch failure { return :failed(failure.reason) }
   :succeeded
 }
