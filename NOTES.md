@@ -12,3 +12,16 @@
 4. When a pH step finishes early or late, every later timed step keeps the gap that the recipe gives it from the step before.
 5. A step whose action failed is never marked done, and I'm told that it failed.
 6. The plan that I see is the current one.
+
+## Other rules
+- The first step's gap counts from `Batch.start`, which runs no action itself.
+- A gap counts from when the action before it returned, so a slow action, a retry or a late tick also moves the later steps.
+- A pH step never times out. While a step is overdue, running or failed, the plan has it at the present time, and the later steps slide with it.
+- A reading counts only for the step that's waiting when it's fed in, so one reading never fires two pH steps.
+- A retry runs at once, and needs no new reading. Retrying any step but the failed one is refused.
+- A failed step can't be skipped. If it was done by hand, its action has to return on a retry.
+- A probe that gives no reading within 5 seconds is reported once for each outage and step. `feed_ph` still works, for a reading taken by hand.
+- If the clock goes back, the batch's time stands still until the clock has caught up.
+- A recipe needs at least one step. A pH is from 0 to 14, with at most two decimal places, and a gap needs its unit and can't be negative.
+- A second action for the same step is refused. Actions for steps that a recipe doesn't have are ignored.
+- A printed plan gives hours and minutes since the batch started, and calls a shift of under a minute "on time".
