@@ -224,6 +224,11 @@ fn Batch.advance(edit self, first_cue: Cue) {
       }
     }
 
+    // Each pass completes a step, or leaves one failed.
+    decreases @schedule.steps.size
+      - @schedule.completed_at.size
+      + if @schedule.should_begin(cue) or @schedule.activity is not :failed(_) { 1 } else { 0 }
+
     // An action may take minutes, and the maker shouldn't wait that long for the revised plan.
     @show_plan()
     outcome = perform(index, @actions)
