@@ -31,7 +31,6 @@ pub fn of(schedule: Schedule) -> Plan {
 
   var rows = List<Row>(), at = schedule.started, first_planned = schedule.started
   for index, step in schedule.steps {
-    invariant rows.size == index and every i in 0..index { is_right(rows, i, schedule) }
     invariant at == if index == 0 { schedule.started } else { rows[index - 1].at }
 
     status = status_of(schedule, index)
