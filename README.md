@@ -91,7 +91,7 @@ test "the turn moves with an early drain" with cheesemake {
 - No action runs before the one ahead of it has succeeded.
 - A step is marked done exactly when its action has succeeded. A failure is sent to the board, with its step and reason.
 - Going by the times and readings that the schedule is given, a timed step begins once its whole gap has passed and no sooner, and a pH step only on a reading at or below its target. A step that's ready is run by that call.
-- In the plan, each upcoming step is exactly its recipe's gap after the one before it, and no unfinished step is in the past. `batch.plan` is up to date after each call that can run a step.
+- In the plan, each upcoming step is exactly its recipe's gap after the one before it (up to the last time that a Moment can hold), and no unfinished step is in the past. `batch.plan` is up to date after each call that can run a step.
 
 The claims about actions assume that an action doesn't itself drive a batch.
 

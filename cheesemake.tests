@@ -238,3 +238,12 @@ test "batches in several vats share a recipe and actions, and don't disturb each
     expect Machines.operated.sorted() == ["drain", "drain", "turn", "turn"]
   }))
 }
+
+test "each message names its step" {
+  expect "{Alert.probe_silent("mill")}"
+    == `"mill" is waiting for a pH, but the probe gives no reading`
+  expect "{NothingToRetry { step: "cut" }}" == `"cut" isn't a step that has failed`
+  expect "{BadActions.missing("cut")}" == `the step "cut" has no action`
+  expect "{BadActions.already_registered("cut")}" == `the step "cut" already has an action`
+  expect "{BadRecipe.repeated_name("cut")}" == `two steps are named "cut"`
+}
