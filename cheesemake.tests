@@ -61,6 +61,25 @@ test "each action runs once, in order" {
   })
 }
 
+test "the first gap counts from the start, which runs no action" {
+  runs.keeping(() => {
+    started = Moment.from_seconds(each(-1_000_000, 1_800_000_000))
+    BatchClock.time = started
+    _ = start("stir: after 0s")
+    var batch = start("cut: after 40m")
+    expect batch.plan.started == started and batch.plan.rows[0].at == started + 40m
+    expect Board.plans.last() == batch.plan
+
+    BatchClock.advance(40m - 1us)
+    batch.tick()
+    expect Machines.operated == []
+
+    BatchClock.advance(1us)
+    batch.tick()
+    expect Machines.operated == ["cut"]
+  })
+}
+
 test "a late tick doesn't run the later steps in a rush" {
   runs.keeping(() => {
     var batch = start("cut: after 40m\nstir: after 5m")
@@ -106,6 +125,7 @@ test "the real clock ignores a change to the computer's time" with Clock = FakeC
   Clock.jump_after(1m, each(3h, -3h))
   with BatchClock = SteadyClock.new() {
     before = BatchClock.now()
+    expect -1s < Clock.now() - before < 1s
     _ = tasks.sleep(10m)
     expect 10m <= BatchClock.now() - before < 10m + 1s
   }
@@ -202,12 +222,41 @@ test "a silent probe is reported again for the next step, after a reading by han
   })
 }
 
-test "a canceled reading isn't blamed on the probe" {
+// A probe that really waits, and then gives its answer even if the wait was interrupted.
+type SlowProbe { takes: Duration }
+
+SlowProbe is Probe {
+  fn measure(self) -> Probe.measure {
+    _ = tasks.sleep(@takes)
+    :ph(6.0)
+  }
+}
+
+test "a probe has 5 seconds to answer" {
+  takes = each(4900ms, 5100ms, forever)
+  with Probe = SlowProbe { takes } {
+    runs.keeping(() => {
+      var batch = start("drain: at pH 6.2, expected after 1h")
+      before = Clock.monotonic()
+      batch.poll()
+      expect Clock.monotonic() - before < 5100ms
+      if takes < 5s {
+        expect Machines.operated == ["drain"] and Board.alerts == []
+      } else {
+        expect Machines.operated == [] and Board.alerts == [:probe_silent("drain")]
+      }
+    })
+  }
+}
+
+test "a canceled reading isn't blamed on the probe, and still updates the plan" {
   runs.keeping(() => {
     var batch = start("drain: at pH 6.2, expected after 1h")
+    BatchClock.advance(2h)
     Probe.measure.answer_next(:canceled)
     batch.poll()
     expect Board.alerts == [] and Machines.operated == []
+    expect Board.plans.map(minutes) == [[60], [120]]
   })
 }
 
