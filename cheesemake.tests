@@ -260,6 +260,27 @@ test "a canceled reading isn't blamed on the probe, and still updates the plan" 
   })
 }
 
+test "stopping the controller during a reading isn't blamed on the probe" {
+  with Probe = SlowProbe { takes: 3s } {
+    runs.keeping(() => {
+      var batch = start("drain: at pH 6.2, expected after 1h")
+      BatchClock.advance(2h)
+      tasks.cancel_when(() => batch.poll(), () => { _ = tasks.sleep(1s) })
+      expect Board.alerts == [] and Machines.operated == [] and minutes(batch.plan) == [120]
+    })
+  }
+}
+
+test "a probe that hangs is reported, even if the controller's own deadline comes first" {
+  with Probe = SlowProbe { takes: forever } {
+    runs.keeping(() => {
+      var batch = start("drain: at pH 6.2, expected after 1h")
+      tasks.limit_waits(1s, () => batch.poll())
+      expect Board.alerts == [:probe_silent("drain")] and Machines.operated == []
+    })
+  }
+}
+
 test "batches in several vats share a recipe and actions, and don't disturb each other" {
   recipe = Recipe.parse("drain: at pH 6.2, expected after 1h\nturn: after 15m")
   simulate(only: [], () => runs.keeping(() => {
