@@ -21,7 +21,7 @@
 - A retry runs at once, and needs no new reading. Retrying any step but the failed one is refused.
 - A failed step can't be skipped. If it was done by hand, its action has to return on a retry.
 - A probe that gives no reading within 5 seconds is reported once for each outage and step. `feed_ph` still works, for a reading taken by hand.
-- A reading that's interrupted is dropped. It isn't reported if the controller's task was canceled, but it is if the controller's own deadline ran out.
+- A reading that's interrupted fires nothing. The probe is reported as silent, unless the controller's task was canceled and the probe answers `:canceled`.
 - If the clock goes back, the batch's time stands still until the clock has caught up.
 - A recipe needs at least one step. A pH is from 0 to 14, with at most two decimal places, and a gap needs its unit and can't be negative.
 - A second action for the same step is refused. Actions for steps that a recipe doesn't have are ignored.

@@ -222,19 +222,18 @@ test "a silent probe is reported again for the next step, after a reading by han
   })
 }
 
-// A probe that really waits, and then gives its answer even if the wait was interrupted.
-type SlowProbe { takes: Duration }
+// A probe that really waits. A careless one gives its reading even if the wait was interrupted.
+type SlowProbe { takes: Duration, is_careless: Bool }
 
 SlowProbe is Probe {
   fn measure(self) -> Probe.measure {
-    _ = tasks.sleep(@takes)
-    :ph(6.0)
+    if tasks.sleep(@takes) is :woke or @is_careless { :ph(6.0) } else { :canceled }
   }
 }
 
 test "a probe has 5 seconds to answer" {
   takes = each(4900ms, 5100ms, forever)
-  with Probe = SlowProbe { takes } {
+  with Probe = SlowProbe { takes, is_careless: each(false, true) } {
     runs.keeping(() => {
       var batch = start("drain: at pH 6.2, expected after 1h")
       before = Clock.monotonic()
@@ -260,19 +259,21 @@ test "a canceled reading isn't blamed on the probe, and still updates the plan" 
   })
 }
 
-test "stopping the controller during a reading isn't blamed on the probe" {
-  with Probe = SlowProbe { takes: 3s } {
+test "stopping the controller during a reading fires nothing, and blames only a careless probe" {
+  is_careless = each(false, true)
+  with Probe = SlowProbe { takes: 3s, is_careless } {
     runs.keeping(() => {
       var batch = start("drain: at pH 6.2, expected after 1h")
       BatchClock.advance(2h)
       tasks.cancel_when(() => batch.poll(), () => { _ = tasks.sleep(1s) })
-      expect Board.alerts == [] and Machines.operated == [] and minutes(batch.plan) == [120]
+      expect Machines.operated == [] and minutes(batch.plan) == [120]
+      expect Board.alerts == if is_careless { [:probe_silent("drain")] } else { [] }
     })
   }
 }
 
 test "a probe that hangs is reported, even if the controller's own deadline comes first" {
-  with Probe = SlowProbe { takes: forever } {
+  with Probe = SlowProbe { takes: forever, is_careless: each(false, true) } {
     runs.keeping(() => {
       var batch = start("drain: at pH 6.2, expected after 1h")
       tasks.limit_waits(1s, () => batch.poll())

@@ -1,0 +1,40 @@
+#!/bin/sh
+# Imports the package into a new project, as README.md tells a controller to, with only the grant
+# that it names. The README's examples have to pass there, and misuses have to be refused.
+set -eu
+
+package=$PWD
+scratch=$(mktemp -d)
+trap 'rm -rf "$scratch"' EXIT
+
+# Prints the README's Nth block of Stet code.
+example() {
+  awk -v n="$1" '/^```/ { inside = ($0 == "```stet" && ++seen == n); next } inside' \
+    "$package/README.md"
+}
+
+# Expects the error code $1 when the function $2 is added to the controller.
+refused() {
+  { example 1; echo; echo "$2"; } > src/main.stet
+  if stet check > "$scratch/out" 2>&1 || ! grep -q "error: $1:" "$scratch/out"; then
+    cat "$scratch/out"
+    echo "expected the error $1 for: $2"
+    exit 1
+  fi
+}
+
+stet new "$scratch/controller" tool empty
+cd "$scratch/controller"
+stet add "$package" creamery/cheesemake
+echo "  may use Clock" >> package.stet
+example 1 > src/main.stet
+example 2 > src/main.tests
+stet test
+
+# A copy of a batch would run its remaining actions a second time.
+refused unmet-trait 'fn twin(batch: Batch) -> Batch { copy batch }'
+
+# A controller can't run an action behind the batch's back, or rewrite its plan or recipe.
+refused private-field 'fn reach(batch: Batch) { _ = batch.actions }'
+refused private-field 'fn rewrite(edit batch: Batch) { batch.plan.rows.clear() }'
+refused private-field 'fn empty(edit loaded: Recipe) { loaded.steps.clear() }'
