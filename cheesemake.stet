@@ -7,6 +7,7 @@ must only panic explicitly
 import ./plans
 import ./recipes
 import ./schedules { Cue, Outcome, Schedule }
+import ./step_actions { StepActions }
 
 pub type Hundredths = recipes.Hundredths
 
@@ -21,6 +22,10 @@ pub type LineProblem = recipes.LineProblem
 pub type Plan = plans.Plan
 pub type Row = plans.Row
 pub type Status = plans.Status
+pub type Action = step_actions.Action
+pub type ActionFailed = step_actions.ActionFailed
+pub type Actions = step_actions.Actions
+pub type BadActions = step_actions.BadActions
 
 // The time that batches run by. It mustn't jump, since a jump forward would cut a wait short.
 pub port BatchClock {
@@ -66,50 +71,20 @@ Alert is Shown {
   }
 }
 
-// Does a step's work. The step is complete when its action returns.
-pub type Action = later fn() fails ActionFailed
-pub data ActionFailed { reason: Text }
-
-// The controller's actions, by the name of their step. One set can serve many recipes and batches.
-pub type Actions { by_step: Map<Text, Action> }
-
-pub type BadActions = already_registered(step: Text) | missing(step: Text)
-
-BadActions is Shown {
-  fn text(self) -> Text {
-    match self {
-      :already_registered(step) => "the step \"{step}\" already has an action"
-      :missing(step) => "the step \"{step}\" has no action"
-    }
-  }
-}
-
-pub fn Actions.new() -> Actions { Actions { by_step: Map() } }
-
-pub fn Actions.register(edit self, step: Str, take action: Action) fails BadActions {
-  if @by_step.has(step) { fail :already_registered(step) }
-  @by_step[step] = action
-}
-
 // One run of a recipe. It's unique because a copy would run the remaining actions a second time.
 pub unique type Batch {
   schedule: Schedule,
-  actions: List<Action>,    // In the order of the steps.
+  actions: StepActions,
   pub readonly plan: Plan,  // The one that's on the board.
   // The step that a silent probe was last reported for, so that it isn't reported at every poll.
   silence_reported_for: Text? = none,
 }
-  claim @actions.size == @schedule.steps.size
+  claim @actions.size() == @schedule.steps.size
 
 // Starts the first step's wait, and shows the plan. No action runs until the next call.
 pub fn Batch.start(recipe: Recipe, actions: Actions) -> Batch fails BadActions
     uses BatchClock, Board {
-  var in_order = List<Action>()
-  for step in recipe.steps {
-    action = actions.by_step.get(step.name) else fail :missing(step.name)
-    in_order.push(action)
-  }
-
+  in_order = StepActions.new(recipe.steps, actions)
   schedule = Schedule.new(recipe, BatchClock.now())
   plan = plans.of(schedule)
   Board.show(plan)
@@ -166,6 +141,7 @@ pub fn Batch.failed_step(self) -> Text? {
 
 // The rules on `advance` cover every action, since nothing else may run one.
 claim never uses perform except [Batch.advance]
+claim never uses StepActions.run except [perform]
 
 // Runs steps until it comes to one that isn't ready.
 fn Batch.advance(edit self, first_cue: Cue) {
@@ -252,9 +228,17 @@ fn Batch.show_plan(edit self) {
   @plan = plan
 }
 
-fn perform(index: Size, actions: [Action]) -> Outcome {
-  require index < actions.size
+fn perform(index: Size, actions: StepActions) -> Outcome {
+  require index < actions.size()
 
-  actions[index]() catch failure { return :failed(failure.reason) }
+  // It runs that step's action once, and says truly how it ended.
+  claim StepActions.run.calls.size == 1
+  claim before StepActions.run(_, step) { step == index }
+  claim match result {
+    :succeeded => StepActions.run returned _
+    :failed(reason) => any StepActions.run failed failure { failure.reason == reason }
+  }
+
+  actions.run(index) catch failure { return :failed(failure.reason) }
   :succeeded
 }

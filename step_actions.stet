@@ -1,0 +1,71 @@
+// Holds the controller's actions. A claim can't name a call of a stored function, so the actions
+// are private to this module, and the batch's claims are about `StepActions.run`. Nothing else
+// here may call one, and no proof would notice if it did.
+
+import ./recipes { Step }
+
+// Does a step's work. The step is complete when its action returns.
+pub type Action = later fn() fails ActionFailed
+pub data ActionFailed { reason: Text }
+
+// The controller's actions, by the name of their step. One set can serve many recipes and batches.
+pub type Actions { by_step: Map<Text, Action> }
+
+pub type BadActions = already_registered(step: Text) | missing(step: Text)
+
+BadActions is Shown {
+  fn text(self) -> Text {
+    match self {
+      :already_registered(step) => "the step \"{step}\" already has an action"
+      :missing(step) => "the step \"{step}\" has no action"
+    }
+  }
+}
+
+pub fn Actions.new() -> Actions { Actions { by_step: Map() } }
+
+pub fn Actions.register(edit self, step: Str, take action: Action) fails BadActions {
+  claim fails == (old @by_step).has(step)
+  claim if succeeds { @by_step.has(step) and identical(@by_step[step], action) }
+
+  // No action is replaced or lost.
+  claim every name, earlier in old @by_step {
+    @by_step.has(name) and identical(@by_step[name], earlier)
+  }
+
+  if @by_step.has(step) { fail :already_registered(step) }
+  @by_step[step] = action
+}
+
+// One batch's actions, in the order of its steps.
+pub type StepActions { in_order: List<Action> }
+
+pub fn StepActions.new(steps: [Step], actions: Actions) -> StepActions fails BadActions {
+  claim succeeds == every step in steps { actions.by_step.has(step.name) }
+  claim if succeeds { result.size() == steps.size }
+
+  // Each step gets the action that was registered under its name.
+  claim if succeeds {
+    every index, step in steps {
+      identical(result.in_order[index], actions.by_step[step.name])
+    }
+  }
+
+  var in_order = List<Action>()
+  for step in steps {
+    action = actions.by_step.get(step.name) else fail :missing(step.name)
+    in_order.push(action)
+  }
+
+  StepActions { in_order }
+}
+
+pub fn StepActions.size(self) -> Size { @in_order.size }
+
+// The proofs stop here, and take a call of this to be one run of the action, with the same ending.
+// So keep it to that one call.
+pub fn StepActions.run(self, index: Size) fails ActionFailed {
+  require index < @size()
+
+  @in_order[index]()
+}
