@@ -81,9 +81,72 @@ pub unique type Batch {
 }
   claim @actions.size() == @schedule.steps.size
 
+  // No call changes the recipe or what's already done.
+  claim every method {
+    @schedule.steps == old @schedule.steps
+      and @schedule.started == old @schedule.started
+      and @done_count() >= (old self).done_count()
+      and @schedule.completed_at[..(old self).done_count()] == old @schedule.completed_at
+  }
+
+  // A completed step's action never runs again, and no call runs an action twice.
+  claim every method {
+    before perform(index, _) {
+      index >= (old self).done_count() and perform(index) never called
+    }
+  }
+
+  // An action that has failed runs again only for a retry, and its step stays failed until then.
+  claim every pub method except [retry] {
+    before perform(_, _) { old @schedule.activity is :waiting }
+  }
+  claim every method {
+    perform called or @schedule.activity == old @schedule.activity
+  }
+
+  // No action runs before the one ahead of it has succeeded.
+  claim every method {
+    before perform(index, _) {
+      index == (old self).done_count() or perform(index - 1) returned :succeeded
+    }
+  }
+
+  // A step is done exactly when its action has succeeded, and a failure is kept and reported.
+  claim every method {
+    every index in (old self).done_count()..@done_count() { perform(index) returned :succeeded }
+  }
+  claim every method {
+    every perform(index, _) returned outcome { @records(index, outcome) }
+  }
+  claim every method except [show_plan] {
+    after perform(index, _) returned :failed(reason) {
+      Board.alert(:action_failed(@schedule.steps[index].name, reason)) called
+    }
+  }
+
+spec fn Batch.done_count(self) -> Int { @schedule.completed_at.size }
+
+spec fn Batch.records(self, index: Int, outcome: Outcome) -> Bool {
+  match outcome {
+    :succeeded => index < @done_count()
+    :failed(reason) => index == @done_count() and @schedule.activity == :failed(reason)
+  }
+}
+
+// The claims above cover every action, since nothing but these methods may run one or end a step.
+claim never uses StepActions.run except [perform]
+claim never uses perform except [Batch.advance]
+claim never uses Schedule.end except [Batch.advance]
+claim never uses Batch.advance except [Batch.tick, Batch.feed_ph, Batch.retry]
+
 // Starts the first step's wait, and shows the plan. No action runs until the next call.
 pub fn Batch.start(recipe: Recipe, actions: Actions) -> Batch fails BadActions
     uses BatchClock, Board {
+  claim perform never called
+  claim if succeeds {
+    result.done_count() == 0 and result.schedule.activity is :waiting
+  }
+
   in_order = StepActions.new(recipe.steps, actions)
   schedule = Schedule.new(recipe, BatchClock.now())
   plan = plans.of(schedule)
@@ -91,7 +154,11 @@ pub fn Batch.start(recipe: Recipe, actions: Actions) -> Batch fails BadActions
   Batch { schedule, actions: in_order, plan }
 }
 
-pub fn Batch.is_finished(self) -> Bool { @schedule.is_finished() }
+pub fn Batch.is_finished(self) -> Bool {
+  claim result == (@done_count() == @schedule.steps.size)
+
+  @schedule.is_finished()
+}
 
 // Reads the clock, and runs the timed steps that are due.
 pub fn Batch.tick(edit self) uses BatchClock, Board, tasks { @advance(:tick) }
@@ -129,19 +196,20 @@ NothingToRetry is Shown {
 // Runs a failed action again at once, and carries on from there. If it fails again, that's reported
 // as before. Naming the step keeps a second press of a button from retrying some later one.
 pub fn Batch.retry(edit self, step: Str) fails NothingToRetry uses BatchClock, Board, tasks {
+  claim succeeds == (old @schedule).should_begin(:retry(step))
+  claim if succeeds { perform((old self).done_count()) called } else { perform never called }
+
   if @failed_step() != step { fail NothingToRetry { step } }
   @advance(:retry(step))
 }
 
 // The name of the step that's waiting for a retry, if there is one.
 pub fn Batch.failed_step(self) -> Text? {
+  claim every name: Text { (result == name) == @schedule.should_begin(:retry(name)) }
+
   if @schedule.activity is not :failed(_) { return none }
   @schedule.steps[@schedule.completed_at.size].name
 }
-
-// The rules on `advance` cover every action, since nothing else may run one.
-claim never uses perform except [Batch.advance]
-claim never uses StepActions.run except [perform]
 
 // Runs steps until it comes to one that isn't ready.
 fn Batch.advance(edit self, first_cue: Cue) {
@@ -151,28 +219,8 @@ fn Batch.advance(edit self, first_cue: Cue) {
   // An action runs only when the schedule has just begun its step.
   claim before perform(index, _) { last Schedule.begin returned some(begun) and begun == index }
 
-  // A completed step stays completed, and its action never runs again. No call runs an action
-  // twice, and one that has failed runs only for a retry.
-  claim @schedule.completed_at.size >= first
-  claim before perform(index, _) { index >= first and perform(index) never called }
+  // An action that has failed runs only for a retry.
   claim before perform(_, _) { old @schedule.activity is :waiting or first_cue is :retry(_) }
-
-  // No action runs before the one ahead of it has succeeded.
-  claim before perform(index, _) { index == first or perform(index - 1) returned :succeeded }
-
-  // A step is done exactly when its action has succeeded, and a failure is kept and reported.
-  claim every index in first..@schedule.completed_at.size { perform(index) returned :succeeded }
-  claim every perform(index, _) returned outcome {
-    if outcome is :failed(reason) {
-      index == @schedule.completed_at.size and @schedule.activity == :failed(reason)
-    } else {
-      index < @schedule.completed_at.size
-    }
-  }
-
-  claim after perform(index, _) returned :failed(reason) {
-    Board.alert(:action_failed(@schedule.steps[index].name, reason)) called
-  }
 
   // A step that's ready is run, and the call doesn't end while a timed step is due.
   claim if (old @schedule).should_begin(first_cue) { perform(first) called }
@@ -193,13 +241,7 @@ fn Batch.advance(edit self, first_cue: Cue) {
     }
 
     invariant if perform called { old @schedule.activity is :waiting or first_cue is :retry(_) }
-    invariant every perform(earlier, _) returned outcome {
-      if outcome is :failed(reason) {
-        earlier == @schedule.completed_at.size and @schedule.activity == :failed(reason)
-      } else {
-        earlier < @schedule.completed_at.size
-      }
-    }
+    invariant every perform(earlier, _) returned outcome { @records(earlier, outcome) }
 
     // Each pass completes a step, or leaves one failed.
     decreases @schedule.steps.size
