@@ -124,6 +124,18 @@ pub unique type Batch {
     }
   }
 
+  // The batch's time is always one that the clock gave.
+  claim every method {
+    @schedule.now == old @schedule.now or any BatchClock.now returned time { time == @schedule.now }
+  }
+
+  // The next gap counts from a time that was read after the action returned.
+  claim every method except [show_plan] {
+    after perform(index, _) returned :succeeded {
+      any BatchClock.now returned time { time <= @schedule.completed_at[index] }
+    }
+  }
+
 spec fn Batch.done_count(self) -> Int { @schedule.completed_at.size }
 
 spec fn Batch.records(self, index: Int, outcome: Outcome) -> Bool {
@@ -133,10 +145,25 @@ spec fn Batch.records(self, index: Int, outcome: Outcome) -> Bool {
   }
 }
 
+// Whether a step may fire, going by the reading alone. A reading is only for the current step.
+spec fn Batch.ph_allows(self, index: Int, reading: Ph?) -> Bool {
+  step = @schedule.steps.get(index) else return false
+  match step.trigger {
+    :after(_) => true
+    :at_ph(target, _) => index == @done_count() and reading is some(ph) and ph <= target
+  }
+}
+
+// Whether the call read the clock, and left no timed step waiting that was due by then.
+spec fn Batch.has_caught_up(self) -> Bool {
+  not @schedule.should_begin(:tick) and any BatchClock.now returned time { time <= @schedule.now }
+}
+
 // The claims above cover every action, since nothing but these methods may run one or end a step.
 claim never uses StepActions.run except [perform]
 claim never uses perform except [Batch.advance]
 claim never uses Schedule.end except [Batch.advance]
+claim never uses Schedule.set_time except [Batch.advance]
 claim never uses Batch.advance except [Batch.tick, Batch.feed_ph, Batch.retry]
 
 // Starts the first step's wait, and shows the plan. No action runs until the next call.
@@ -161,15 +188,41 @@ pub fn Batch.is_finished(self) -> Bool {
 }
 
 // Reads the clock, and runs the timed steps that are due.
-pub fn Batch.tick(edit self) uses BatchClock, Board, tasks { @advance(:tick) }
+pub fn Batch.tick(edit self) uses BatchClock, Board, tasks {
+  claim before perform(index, _) { (old self).ph_allows(index, none) }
+  claim @has_caught_up()
+
+  @advance(:tick)
+}
 
 // Does what `tick` does, with a pH that was just measured. The reading only counts for the step
 // that's waiting now, since a later step needs one from after its predecessor's action.
-pub fn Batch.feed_ph(edit self, ph: Ph) uses BatchClock, Board, tasks { @advance(:reading(ph)) }
+pub fn Batch.feed_ph(edit self, ph: Ph) uses BatchClock, Board, tasks {
+  claim before perform(index, _) { (old self).ph_allows(index, ph) }
+  claim if (old @schedule).should_begin(:reading(ph)) { perform((old self).done_count()) called }
+  claim @has_caught_up()
+
+  @advance(:reading(ph))
+}
 
 // Feeds in the probe's reading if a step is waiting for one, and otherwise ticks. A controller can
 // call just this, every second or so.
 pub fn Batch.poll(edit self) uses BatchClock, Board, Probe, tasks {
+  // A pH step fires only on a whole reading that this call took, and such a reading isn't missed.
+  claim before perform(index, _) {
+    (old self).ph_allows(index, none)
+      or last Probe.measure returned :ph(ph) and (old self).ph_allows(index, ph)
+  }
+
+  claim (Probe.measure called) == ((old @schedule).step_waiting_for_ph() is not none)
+  claim every Probe.measure returned answer {
+    if answer is :ph(ph) and (old @schedule).should_begin(:reading(ph)) {
+      @done_count() > (old self).done_count() or @schedule.activity is :failed(_)
+    }
+  }
+
+  claim @has_caught_up()
+
   // A probe that hangs mustn't delay a timed step.
   step = @schedule.step_waiting_for_ph() else return @tick()
 
@@ -198,6 +251,11 @@ NothingToRetry is Shown {
 pub fn Batch.retry(edit self, step: Str) fails NothingToRetry uses BatchClock, Board, tasks {
   claim succeeds == (old @schedule).should_begin(:retry(step))
   claim if succeeds { perform((old self).done_count()) called } else { perform never called }
+  claim before perform(index, _) {
+    index == (old self).done_count() or (old self).ph_allows(index, none)
+  }
+
+  claim if succeeds { @has_caught_up() }
 
   if @failed_step() != step { fail NothingToRetry { step } }
   @advance(:retry(step))
@@ -222,9 +280,23 @@ fn Batch.advance(edit self, first_cue: Cue) {
   // An action that has failed runs only for a retry.
   claim before perform(_, _) { old @schedule.activity is :waiting or first_cue is :retry(_) }
 
+  // The schedule is given the clock's times, and the cue counts only for the first step.
+  claim before Schedule.set_time(_, given) {
+    any BatchClock.now returned time { time == given }
+  }
+
+  claim before perform(index, _) {
+    (old self).ph_allows(index, none)
+      or index == first and match first_cue {
+        :tick => false
+        :reading(ph) => (old self).ph_allows(index, ph)
+        :retry(_) => true
+      }
+  }
+
   // A step that's ready is run, and the call doesn't end while a timed step is due.
   claim if (old @schedule).should_begin(first_cue) { perform(first) called }
-  claim not @schedule.should_begin(:tick)
+  claim @has_caught_up()
 
   // The plan is up to date afterward.
   claim @plan == plans.of(@schedule)

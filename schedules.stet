@@ -35,6 +35,11 @@ pub fn Schedule.is_finished(self) -> Bool {
 
 // Returns the name of the current step, if all that it needs is a reading.
 pub fn Schedule.step_waiting_for_ph(self) -> Text? {
+  claim (result is not none)
+    == (not @is_finished()
+      and @activity is :waiting
+      and @steps[@completed_at.size].trigger is :at_ph(_, _))
+
   step = try @steps.get(@completed_at.size)
   if @activity is :waiting and step.trigger is :at_ph(_, _) { step.name } else { none }
 }
