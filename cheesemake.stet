@@ -81,9 +81,10 @@ pub unique type Batch {
 }
   claim @actions.size() == @schedule.steps.size
 
-  // No call changes the recipe or what's already done.
+  // No call changes the actions, the recipe or what's already done.
   claim every method {
-    @schedule.steps == old @schedule.steps
+    identical(@actions, old @actions)
+      and @schedule.steps == old @schedule.steps
       and @schedule.started == old @schedule.started
       and @done_count() >= (old self).done_count()
       and @schedule.completed_at[..(old self).done_count()] == old @schedule.completed_at
@@ -170,8 +171,16 @@ claim never uses Batch.advance except [Batch.tick, Batch.feed_ph, Batch.retry]
 pub fn Batch.start(recipe: Recipe, actions: Actions) -> Batch fails BadActions
     uses BatchClock, Board {
   claim perform never called
+
+  // The batch is at the recipe's first step, and the first gap counts from the clock's time.
   claim if succeeds {
-    result.done_count() == 0 and result.schedule.activity is :waiting
+    last BatchClock.now returned time and identical(result.schedule, Schedule.new(recipe, time))
+  }
+
+  // It's refused only if a step has no action, and it has the actions that it was given.
+  claim succeeds == every step in recipe.steps { actions.has(step.name) }
+  claim if succeeds {
+    identical(result.actions, StepActions.new(recipe.steps, actions))
   }
 
   in_order = StepActions.new(recipe.steps, actions)

@@ -24,6 +24,8 @@ BadActions is Shown {
 
 pub fn Actions.new() -> Actions { Actions { by_step: Map() } }
 
+pub spec fn Actions.has(self, step: Str) -> Bool { @by_step.has(step) }
+
 pub fn Actions.register(edit self, step: Str, take action: Action) fails BadActions {
   claim fails == (old @by_step).has(step)
   claim if succeeds { @by_step.has(step) and identical(@by_step[step], action) }
@@ -41,7 +43,7 @@ pub fn Actions.register(edit self, step: Str, take action: Action) fails BadActi
 pub type StepActions { in_order: List<Action> }
 
 pub fn StepActions.new(steps: [Step], actions: Actions) -> StepActions fails BadActions {
-  claim succeeds == every step in steps { actions.by_step.has(step.name) }
+  claim succeeds == every step in steps { actions.has(step.name) }
   claim if succeeds { result.size() == steps.size }
 
   // Each step gets the action that was registered under its name.
