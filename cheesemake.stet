@@ -137,6 +137,18 @@ pub unique type Batch {
     }
   }
 
+  // `plan` is the last one that the board was shown.
+  claim every method {
+    if Board.show called {
+      last Board.show(shown) returned _ and identical(shown, @plan)
+    } else {
+      identical(@plan, old @plan)
+    }
+  }
+
+  // It's up to date after each call. A retry that's refused changes nothing.
+  claim every method except [retry] { @plan == plans.of(@schedule) }
+
 spec fn Batch.done_count(self) -> Int { @schedule.completed_at.size }
 
 spec fn Batch.records(self, index: Int, outcome: Outcome) -> Bool {
@@ -181,6 +193,10 @@ pub fn Batch.start(recipe: Recipe, actions: Actions) -> Batch fails BadActions
   claim succeeds == every step in recipe.steps { actions.has(step.name) }
   claim if succeeds {
     identical(result.actions, StepActions.new(recipe.steps, actions))
+  }
+
+  claim if succeeds {
+    result.plan == plans.of(result.schedule) and Board.show(result.plan) called
   }
 
   in_order = StepActions.new(recipe.steps, actions)
@@ -264,7 +280,8 @@ pub fn Batch.retry(edit self, step: Str) fails NothingToRetry uses BatchClock, B
     index == (old self).done_count() or (old self).ph_allows(index, none)
   }
 
-  claim if succeeds { @has_caught_up() }
+  claim if succeeds { @has_caught_up() and @plan == plans.of(@schedule) }
+  claim if fails { identical(self, old self) }
 
   if @failed_step() != step { fail NothingToRetry { step } }
   @advance(:retry(step))
@@ -307,8 +324,14 @@ fn Batch.advance(edit self, first_cue: Cue) {
   claim if (old @schedule).should_begin(first_cue) { perform(first) called }
   claim @has_caught_up()
 
-  // The plan is up to date afterward.
-  claim @plan == plans.of(@schedule)
+  // The maker sees the revised plan before each action, which may take minutes.
+  claim before perform(index, _) {
+    if Board.show called {
+      last Board.show(shown) returned _ and shows_running(shown, index)
+    } else {
+      shows_running(old @plan, index)
+    }
+  }
 
   var cue = first_cue
   @schedule.set_time(BatchClock.now())
@@ -329,7 +352,6 @@ fn Batch.advance(edit self, first_cue: Cue) {
       - @schedule.completed_at.size
       + if @schedule.should_begin(cue) or @schedule.activity is not :failed(_) { 1 } else { 0 }
 
-    // An action may take minutes, and the maker shouldn't wait that long for the revised plan.
     @show_plan()
     outcome = perform(index, @actions)
     @schedule.set_time(BatchClock.now())
@@ -342,6 +364,10 @@ fn Batch.advance(edit self, first_cue: Cue) {
   }
 
   @show_plan()
+}
+
+spec fn shows_running(plan: Plan, index: Int) -> Bool {
+  plan.rows.get(index) is some(row) and row.status is :running
 }
 
 fn Batch.show_plan(edit self) {
