@@ -32,6 +32,8 @@ pub fn of(schedule: Schedule) -> Plan {
   var rows = List<Row>(), at = schedule.started, first_planned = schedule.started
   for index, step in schedule.steps {
     invariant at == if index == 0 { schedule.started } else { rows[index - 1].at }
+    invariant first_planned
+      == if index == 0 { schedule.started } else { rows[index - 1].first_planned }
 
     status = status_of(schedule, index)
     at = match status {
@@ -64,12 +66,14 @@ spec fn is_right(rows: [Row], index: Int, schedule: Schedule) -> Bool {
   row = rows[index]
   current = schedule.completed_at.size
   before = if index == 0 { schedule.started } else { rows[index - 1].at }
+  planned_before = if index == 0 { schedule.started } else { rows[index - 1].first_planned }
   gap = match row.step.trigger {
     :after(gap) => gap
     :at_ph(_, expected) => expected
   }
 
   row.step == schedule.steps[index]
+    and row.first_planned == planned_before + gap
     and if index < current {
       row.status is :done and row.at == schedule.completed_at[index]
     } else if index > current {

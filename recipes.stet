@@ -19,8 +19,15 @@ pub fn Trigger.gap(self) -> Gap {
 
 pub data Step { name: Text, trigger: Trigger }
 
-// It has at least one step, and each step has a name of its own.
 pub type Recipe { pub readonly steps: List<Step> }
+  claim is_recipe(@steps)
+
+// There's at least one step, and each step has a name of its own.
+spec fn is_recipe(steps: [Step]) -> Bool {
+  steps.size > 0 and every index, step in steps {
+    not step.name.is_blank() and every earlier in 0..index { steps[earlier].name != step.name }
+  }
+}
 
 pub type BadRecipe = no_steps | unnamed_step | repeated_name(Text)
 
@@ -35,12 +42,19 @@ BadRecipe is Shown {
 }
 
 pub fn Recipe.new(take steps: List<Step>) -> Recipe fails BadRecipe {
+  claim succeeds == is_recipe(steps)
+  claim if succeeds { result.steps == steps }
+
   // An empty recipe would report a finished batch without having done anything.
   if steps.is_empty() { fail :no_steps }
 
   // Actions and retries find their step by its name.
   var names = Set<Text>()
-  for step in steps {
+  for index, step in steps {
+    invariant every name in names {
+      any earlier in 0..index { steps[earlier].name == name }
+    }
+
     if step.name.is_blank() { fail :unnamed_step }
     if names.has(step.name) { fail :repeated_name(step.name) }
     names.add(step.name)

@@ -49,6 +49,11 @@ test problem_with {
   "cut: after 5m, at pH 6"              => :bad_gap("5m, at pH 6")
   "cut: at pH 6.2, expected after"      => :bad_gap("")
   "cut: at pH 62, expected after 1h"    => :bad_ph("62")
+  "cut: at pH 14, expected after 1h"    => none
+  "cut: at pH 0, expected after 0s"     => none
+  "cut: at pH 14.01, expected after 1h" => :bad_ph("14.01")
+  "cut: at pH -0.01, expected after 1h" => :bad_ph("-0.01")
+  "cut: after -1us"                     => :bad_gap("-1us")
   "cut: at pH -1, expected after 1h"    => :bad_ph("-1")
   "cut: at pH 6.205, expected after 1h" => :bad_ph("6.205")
   "cut: at pH 6,2, expected after 1h"   => :not_a_step
@@ -59,3 +64,12 @@ expect Recipe.parse("turn: after 1h\nturn : after 2h") fails BadRecipe.repeated_
 
 expect "{BadLine { line_number: 3, problem: :bad_gap("40") }}"
   == `line 3: "40" isn't a length of time, such as 10m or 1h30m`
+
+test "each problem says what to mend" {
+  expect "{BadRecipe.no_steps}" == "the recipe has no steps"
+  expect "{BadRecipe.unnamed_step}" == "a step has no name"
+  expect "{BadLine { line_number: 1, problem: :not_a_step }}"
+    == `line 1: write "NAME: after 10m" or "NAME: at pH 6.2, expected after 1h"`
+  expect "{BadLine { line_number: 2, problem: :bad_ph("62") }}"
+    == `line 2: "62" isn't a pH from 0 to 14, with at most two decimal places`
+}

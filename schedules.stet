@@ -18,7 +18,25 @@ pub type Schedule {
 }
   claim @completed_at.size <= @steps.size
   claim @activity is :waiting or @completed_at.size < @steps.size
-  claim @started <= @now and every at in @completed_at { at <= @now }
+  claim @started <= @now and every at in @completed_at { @started <= at <= @now }
+
+  // Whatever calls were made, no timed step is done or under way without having had its whole gap.
+  claim every index, at in @completed_at {
+    has_waited(@steps[index], at - previous_end(@started, @completed_at, index))
+  }
+  claim @activity is :waiting
+    or has_waited(
+      @steps[@completed_at.size],
+      @now - previous_end(@started, @completed_at, @completed_at.size),
+    )
+
+spec fn has_waited(step: Step, waited: Duration) -> Bool {
+  if step.trigger is :after(gap) { waited >= gap } else { waited >= 0s }
+}
+
+spec fn previous_end(started: Moment, completed_at: [Moment], index: Int) -> Moment {
+  completed_at.get(index - 1) else started
+}
 
 pub fn Schedule.new(recipe: Recipe, now: Moment) -> Schedule {
   claim result.steps == recipe.steps and result.started == now and result.now == now
