@@ -1,6 +1,8 @@
 // Compares a batch with a plain model of the rules, using only what a controller can import.
 
-import cheesemake { ActionFailed, Actions, Batch, BatchClock, Board, Ph, Probe, Recipe, Step }
+import cheesemake { ActionFailed, Actions, Alert, Batch, Ph, Recipe, Status, Step }
+import cheesemake { BatchClock, Board, Probe }
+import random
 import runs
 
 with cheesemake
@@ -8,28 +10,59 @@ with cheesemake
 // There are few values, so that readings often equal targets and waits often equal gaps.
 type Minutes = Int where 0 <= it <= 3
 type Level = Int where 4 <= it <= 6
-type Position = Int where 0 <= it <= 3
+type Failures = Int where 0 <= it <= 3
+type Offset = Int where -3 <= it <= 3  // From the current step.
 
 // A step's action takes `takes` minutes, and fails its first `failures` runs.
-data Line { gap: Minutes, target: Level?, takes: Minutes, failures: Position }
+data Line { gap: Minutes, target: Level?, takes: Minutes, failures: Failures }
 type Lines = List<Line> where 1 <= it.size <= 4
-type Call = wait(Minutes) | tick | feed(Level) | poll(Level?) | retry(Position)
+type Answer = ph(Level) | no_reading | timed_out | malformed | cut_short | canceled
+type Call = wait(Minutes) | set_back(Minutes) | tick | feed(Level) | poll(Answer) | retry(Offset)
+
+const every_call: List<Call> = [
+  :wait(1),
+  :wait(3),
+  :set_back(2),
+  :tick,
+  :feed(4),
+  :feed(6),
+  :retry(-1),
+  :retry(0),
+  :retry(1),
+  :poll(:ph(4)),
+  :poll(:ph(6)),
+  :poll(:no_reading),
+  :poll(:timed_out),
+  :poll(:malformed),
+  :poll(:cut_short),
+  :poll(:canceled),
+]
 
 data Model {
-  lines: Lines,
-  now: Int = 0,
+  lines: List<Line>,
+  clock: Int = 0,
+  now: Int = 0,  // The latest time that the batch has seen.
   done_at: List<Int> = [],
   is_stuck: Bool = false,
   runs: List<(Int, Int)> = [],  // Each run's step and starting minute.
-  failures: Int = 0,
+  alerts: List<Alert> = [],
+  measurements: Int = 0,
+  is_outage_reported: Bool = false,
 }
 
 fn Model.run_action(edit self) {
   index = @done_at.size
-  @is_stuck = @runs.count(run => run.0 == index) < @lines[index].failures
-  @runs.push((index, @now))
-  @now += @lines[index].takes
-  if @is_stuck { @failures += 1 } else { @done_at.push(@now) }
+  earlier = @runs.count(run => run.0 == index)
+  @is_stuck = earlier < @lines[index].failures
+  @runs.push((index, @clock))
+  @clock += @lines[index].takes
+  @now = max(@now, @clock)
+  @is_outage_reported = false
+  if @is_stuck {
+    @alerts.push(:action_failed("{index}", "jam {earlier}"))
+  } else {
+    @done_at.push(@now)
+  }
 }
 
 fn Model.run_due_steps(edit self) {
@@ -39,9 +72,36 @@ fn Model.run_due_steps(edit self) {
   }
 }
 
+// The pH that the batch is waiting for.
+fn Model.target(self) -> Level? {
+  if @is_stuck { none } else { @lines.get(@done_at.size)?.target }
+}
+
 fn Model.read(edit self, level: Level?) {
-  target = @lines.get(@done_at.size)?.target
-  if not @is_stuck and level is some(ph) and target is some(most) and ph <= most { @run_action() }
+  @now = max(@now, @clock)
+  if level is some(ph) and @target() is some(most) and ph <= most { @run_action() }
+  @run_due_steps()
+}
+
+fn Model.poll(edit self, answer: Answer) {
+  if @target() is none { return @read(none) }
+  @measurements += 1
+  if answer is :ph(level) {
+    @is_outage_reported = false
+    return @read(level)
+  }
+
+  if answer is not :canceled and not @is_outage_reported {
+    @alerts.push(:probe_silent("{@done_at.size}"))
+    @is_outage_reported = true
+  }
+
+  @read(none)
+}
+
+fn Model.retry(edit self) {
+  @now = max(@now, @clock)
+  @run_action()
   @run_due_steps()
 }
 
@@ -53,6 +113,22 @@ fn Model.plan(self) -> List<Int> {
   }
 
   times
+}
+
+fn Model.shifts(self) -> List<Int> {
+  times = @plan()
+  List.filled_by(times.size, index => times[index] - @lines[..index + 1].sum(line => Int(line.gap)))
+}
+
+fn Model.statuses(self) -> List<Status> {
+  var statuses = List.filled(@done_at.size, Status.done)
+  if statuses.size < @lines.size {
+    tries = @runs.count(run => run.0 == @done_at.size)
+    statuses.push(if @is_stuck { :failed("jam {tries - 1}") } else { :waiting })
+  }
+
+  statuses.grow_to(@lines.size, :upcoming)
+  statuses
 }
 
 // Records the actions that really ran.
@@ -74,10 +150,14 @@ FakeJournal is Journal {
 
 with Journal = FakeJournal {}
 
-fn minute_of(time: Moment) -> Int { (time - Moment.epoch()) / 1m }
+// It isn't the epoch, so that counting from there would show.
+const morning = Moment.from_seconds(1_800_000_000)
+
+fn minute_of(time: Moment) -> Int { (time - morning) / 1m }
 fn ph_of(level: Level) -> Ph { cheesemake.Hundredths.units(level * 100) }
 
-fn start(lines: Lines) -> Batch {
+fn start(lines: [Line]) -> Batch {
+  BatchClock.time = morning
   var steps = List<Step>(), actions = Actions.new()
   for index, line in lines {
     gap = line.gap * 1m
@@ -88,11 +168,71 @@ fn start(lines: Lines) -> Batch {
 
     actions.register("{index}", () => {
       earlier = Journal.record(index, line.takes * 1m)
-      if earlier < line.failures { fail ActionFailed { reason: "jammed" } }
+      if earlier < line.failures { fail ActionFailed { reason: "jam {earlier}" } }
     })
   }
 
   Batch.start(Recipe.new(steps), actions)
+}
+
+fn set_probe(answer: Answer) {
+  Probe.measure.answer_next(match answer {
+    :ph(level) => :ph(ph_of(level))
+    :no_reading => :no_reading
+    :timed_out => :timed_out
+    :malformed => :malformed
+    :cut_short => :cut_short(:ph(0))
+    :canceled => :canceled
+  })
+}
+
+// Makes a call of the batch and of the model, and compares all that a maker could see.
+fn compare(edit batch: Batch, edit model: Model, call: Call) {
+  match call {
+    :wait(minutes) => {
+      BatchClock.advance(minutes * 1m)
+      model.clock += minutes
+      return
+    }
+    :set_back(minutes) => {
+      BatchClock.advance(minutes * -1m)
+      model.clock -= minutes
+      return
+    }
+    :tick => {
+      batch.tick()
+      model.read(none)
+    }
+    :feed(level) => {
+      batch.feed_ph(ph_of(level))
+      model.read(level)
+    }
+    :poll(answer) => {
+      if model.target() is not none { set_probe(answer) }
+      batch.poll()
+      model.poll(answer)
+    }
+    :retry(offset) => {
+      step = "{model.done_at.size + offset}"
+      if model.is_stuck and offset == 0 {
+        batch.retry(step)
+        model.retry()
+      } else {
+        expect batch.retry(step) fails cheesemake.NothingToRetry { step }
+      }
+    }
+  }
+
+  rows = batch.plan.rows
+  expect Journal.runs == model.runs
+  expect Board.plans.last() == batch.plan
+  expect rows.map(row => minute_of(row.at)) == model.plan()
+  expect rows.map(row => row.shift() / 1m) == model.shifts()
+  expect rows.map(row => row.status) == model.statuses()
+  expect Board.alerts == model.alerts
+  expect Probe.measure.calls.size == model.measurements
+  expect batch.failed_step() == if model.is_stuck { "{model.done_at.size}" } else { none }
+  expect batch.is_finished() == (model.done_at.size == model.lines.size)
 }
 
 test "a batch agrees with the model" (lines: Lines, calls: List<Call>) {
@@ -100,44 +240,27 @@ test "a batch agrees with the model" (lines: Lines, calls: List<Call>) {
     var batch = start(lines), model = Model { lines }
 
     // Repeating the calls takes more batches through to their end.
-    for call in calls + calls + calls {
-      match call {
-        :wait(minutes) => {
-          BatchClock.advance(minutes * 1m)
-          model.now += minutes
-          continue
-        }
-        :tick => {
-          batch.tick()
-          model.run_due_steps()
-        }
-        :feed(level) => {
-          batch.feed_ph(ph_of(level))
-          model.read(level)
-        }
-        :poll(level) => {
-          Probe.ph = level.map(ph_of)
-          batch.poll()
-          model.read(level)
-        }
-        :retry(index) => {
-          if not model.is_stuck or index != model.done_at.size {
-            expect batch.retry("{index}") fails cheesemake.NothingToRetry { .. }
-            continue
-          }
+    for call in calls + calls + calls { compare(edit batch, edit model, call) }
+  })
+}
 
-          batch.retry("{index}")
-          model.run_action()
-          model.run_due_steps()
-        }
-      }
+// Generated calls seldom get far, so this keeps choosing them until the batch has finished.
+test "a long batch agrees with the model, to its end and after it" (seed: u64) {
+  runs.keeping(() => {
+    var rng = random.new(seed)
+    size = 5 + rng.below(20)
+    lines = List.filled_by(size, _ => Line {
+      gap: rng.below(4),
+      target: if rng.below(2) == 0 { 4 + rng.below(3) } else { none },
+      takes: rng.below(4),
+      failures: rng.below(3),
+    })
 
-      expect Journal.runs == model.runs
-      expect Board.plans.last() == batch.plan
-      expect batch.plan.rows.map(row => minute_of(row.at)) == model.plan()
-      expect batch.plan.rows.count(row => row.status is :done) == model.done_at.size
-      expect Board.alerts.count(alert => alert is :action_failed(_, _)) == model.failures
-      expect batch.is_finished() == (model.done_at.size == lines.size)
+    var batch = start(lines), model = Model { lines }
+    while not batch.is_finished() {
+      compare(edit batch, edit model, every_call[rng.below(every_call.size)])
     }
+
+    for call in every_call { compare(edit batch, edit model, call) }
   })
 }
