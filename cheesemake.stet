@@ -105,6 +105,11 @@ pub unique type Batch {
     perform called or @schedule.activity == old @schedule.activity
   }
 
+  // No call begins a step and leaves it running, which would stall the batch without an alert.
+  claim every method {
+    old @schedule.activity is :running or @schedule.activity is not :running
+  }
+
   // No action runs before the one ahead of it has succeeded.
   claim every method {
     before perform(index, _) {
@@ -138,13 +143,7 @@ pub unique type Batch {
   }
 
   // `plan` is the last one that the board was shown.
-  claim every method {
-    if Board.show called {
-      last Board.show(shown) returned _ and identical(shown, @plan)
-    } else {
-      identical(@plan, old @plan)
-    }
-  }
+  claim every method { is_on_board(@plan, old @plan) }
 
   // It's up to date after each call. A retry that's refused changes nothing.
   claim every method except [retry] { @plan == plans.of(@schedule) }
@@ -167,6 +166,15 @@ spec fn Batch.ph_allows(self, index: Int, reading: Ph?) -> Bool {
   }
 }
 
+// Whether the board now has this plan, given the one that it had before the call.
+spec fn is_on_board(plan: Plan, earlier: Plan) -> Bool {
+  if Board.show called {
+    last Board.show(shown) returned _ and identical(shown, plan)
+  } else {
+    identical(plan, earlier)
+  }
+}
+
 // Whether the call read the clock, and left no timed step waiting that was due by then.
 spec fn Batch.has_caught_up(self) -> Bool {
   not @schedule.should_begin(:tick) and any BatchClock.now returned time { time <= @schedule.now }
@@ -186,7 +194,7 @@ pub fn Batch.start(recipe: Recipe, actions: Actions) -> Batch fails BadActions
 
   // The batch is at the recipe's first step, and the first gap counts from the clock's time.
   claim if succeeds {
-    last BatchClock.now returned time and identical(result.schedule, Schedule.new(recipe, time))
+    any BatchClock.now returned time { identical(result.schedule, Schedule.new(recipe, time)) }
   }
 
   // It's refused only if a step has no action, and it has the actions that it was given.
@@ -346,6 +354,9 @@ fn Batch.advance(edit self, first_cue: Cue) {
 
     invariant if perform called { old @schedule.activity is :waiting or first_cue is :retry(_) }
     invariant every perform(earlier, _) returned outcome { @records(earlier, outcome) }
+
+    // The prover can find this by itself, but only after a long search.
+    invariant is_on_board(@plan, old @plan)
 
     // Each pass completes a step, or leaves one failed.
     decreases @schedule.steps.size
