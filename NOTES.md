@@ -23,6 +23,6 @@
 - A probe that gives no reading within 5 seconds is reported once for each outage and step. `feed_ph` still works, for a reading taken by hand.
 - A reading that's interrupted fires nothing. The probe is reported as silent, unless the controller's task was canceled and the probe answers `:canceled`.
 - If the clock goes back, the batch's time stands still until the clock has caught up.
-- A recipe needs at least one step. A pH is from 0 to 14, with at most two decimal places, and a gap needs its unit and can't be negative.
+- A recipe needs at least one step. A pH is from 0 to 14, with at most two decimal places, and a gap needs its unit (unless it's 0) and can't be negative.
 - A second action for the same step is refused. Actions for steps that a recipe doesn't have are ignored.
 - A printed plan gives hours and minutes since the batch started, and calls a shift of under a minute "on time".

@@ -87,12 +87,29 @@ test "the turn moves with an early drain" with cheesemake {
 
 ## What's proved
 
-- An action that has succeeded never runs again in that batch, and one that has failed runs again only for a retry.
+These hold for recipes of any length, and for any order of calls.
+
+- An action that has succeeded never runs again in that batch. One that has failed runs again only in a call of `retry` that names its step, and then once. Such a retry is never refused.
 - No action runs before the one ahead of it has succeeded.
-- A step is marked done exactly when its action has succeeded. A failure is sent to the board, with its step and reason.
-- Going by the times and readings that the schedule is given, a timed step begins once its whole gap has passed and no sooner, and a pH step only on a reading at or below its target. A step that's ready is run by that call.
-- In the plan, each upcoming step is exactly its recipe's gap after the one before it (up to the last time that a Moment can hold), and no unfinished step is in the past. `batch.plan` is up to date after each call that can run a step.
+- A step is marked done exactly when its action has succeeded, and it stays done. A failure is sent to the board, with its step and reason.
+- Each step gets the action that was registered under its name. `Batch.start` runs none, and is refused only if a step has no action.
+- Going by `BatchClock`, a timed step waits its whole gap. That counts from `Batch.start`, or from a time that was read after the action before it returned. Each `tick`, `feed_ph`, `poll` and accepted `retry` reads the clock, and runs the timed steps that are due.
+- Apart from a retry, a pH step runs only on a reading at or below its target, which was fed in or taken by that same call while the step was waiting. Such a reading always runs it. A reading that was cut short never does, and `poll` reads the probe only while a step is waiting for it.
+- In the plan, each upcoming step is exactly its recipe's gap after the one before it (up to the last time that a Moment can hold), and no unfinished step is in the past. Each step's `first_planned` is what the recipe alone gives.
+- After each of those calls, `batch.plan` is up to date, and is the last plan that the batch showed on the board. The board shows a step as running before its action is called.
+- A list of steps is accepted as a recipe exactly when it isn't empty, and each step has a name of its own.
 
-The claims about actions assume that an action doesn't itself drive a batch.
+### Where the proofs stop
 
-These are only tested, mostly against a plain model: that each step gets the action that was registered under its name, that the clock's times and the probe's readings reach the schedule (including the time after a slow action), that the board is shown each new plan, each step's shift, the printed table, the alert for a silent probe, and reading a recipe.
+- A claim can't name a call of a stored function. So "an action runs" means a call of `StepActions.run`, which is one line in step_actions.stet. The compiler keeps every other file from calling an action directly. That this line calls it once and passes on its failure, and that nothing else in that file calls one, is only tested.
+- They assume that your actions and providers don't themselves drive a batch, read the `Probe` or call `Board.show`.
+- They take your clock, your probe and your actions at their word. An action that returns has succeeded, so one whose wait is canceled has to fail with `ActionFailed`.
+- An action that panics isn't reported to the board. The panic passes up through your call.
+
+### What's only tested
+
+- Reading a recipe from text, `Row.shift`, the printed table and the messages.
+- The probe's limit of 5 seconds, the alert for a silent probe, and that no other alert is raised.
+- `SteadyClock`, the fakes, and batches that run in several tasks at once.
+
+tests/model.tests compares whole batches of up to 24 steps with a plain model, through failures, every kind of probe answer and a clock that goes back. test/importer.sh runs the examples above in a new project, and checks that a controller can't copy a batch or reach its actions.
