@@ -176,6 +176,27 @@ test "only the step that failed can be retried" {
   })
 }
 
+test "an action that's interrupted isn't done, and the next one doesn't run" {
+  runs.keeping(() => {
+    var actions = Actions.new()
+    actions.register("stir", () => { _ = tasks.sleep(20m) })
+    actions.register("drain", () => operate("drain"))
+    var batch = Batch.start(Recipe.parse("stir: after 0s\ndrain: after 0s"), actions)
+    if each(true, false) {
+      tasks.cancel_when(() => batch.tick(), () => { _ = tasks.sleep(1s) })
+    } else {
+      tasks.limit_waits(1s, () => batch.tick())
+    }
+
+    expect Machines.operated == []
+    expect statuses(batch.plan) == [:failed("it was interrupted"), :upcoming]
+    expect Board.alerts == [:action_failed("stir", "it was interrupted")]
+
+    batch.retry("stir")
+    expect Machines.operated == ["drain"] and batch.is_finished()
+  })
+}
+
 test "polling reads the probe only while a step waits for it" {
   runs.keeping(() => {
     var batch = start("stir: after 5m\ndrain: at pH 6.2, expected after 1h")
