@@ -10,7 +10,7 @@
 2. No step's action runs before the step ahead of it has completed.
 3. No step fires early. A timed step waits its whole gap, and a pH step waits for its target.
 4. When a pH step finishes early or late, every later timed step keeps the gap that the recipe gives it from the step before.
-5. A step whose action failed is never marked done, and I'm told that it failed.
+5. A step whose action failed, or was cut short, is never marked done, and I'm told that it failed.
 6. The plan that I see is the current one.
 
 ## Other rules
@@ -19,6 +19,7 @@
 - A pH step never times out. While a step is overdue, running or failed, the plan has it at the present time, and the later steps slide with it.
 - A reading counts only for the step that's waiting when it's fed in, so one reading never fires two pH steps.
 - A retry runs at once, and needs no new reading. Retrying any step but the failed one is refused.
+- A call that has been canceled still starts the steps that are due. An action counts as interrupted once a wait of its own is cut short, or it's told of the cancel by asking. One that finishes inside `tasks.uncanceled` is done.
 - A failed step can't be skipped. If it was done by hand, its action has to return on a retry.
 - A probe that gives no reading within 5 seconds is reported once for each outage and step. `feed_ph` still works, for a reading taken by hand.
 - A reading that's interrupted fires nothing. The probe is reported as silent, unless the controller's task was canceled and the probe answers `:canceled`.

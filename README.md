@@ -2,7 +2,7 @@
 
 A Stet package that runs a batch of cheese from a recipe. Each step waits either for a fixed time after the step before it, or for the curd's pH to fall to a target, and then runs the action that your controller registered for it. When a target arrives early or late, the later steps move with it, and the maker sees the new plan at once.
 
-Add it to your controller with `stet add PATH/TO/THIS/FOLDER creamery/cheesemake`. To use its real clock, also put `may use Clock` below its entry in your package.stet. For a whole make on a pretend vat, see demo/main.stet, which `stet run demo/main.stet` runs.
+Add it to your controller with `stet add PATH/TO/THIS/FOLDER creamery/cheesemake`. Below its entry in your package.stet, put `may use tasks`, which lets it see that an action was interrupted, and `may use Clock` for its real clock. For a whole make on a pretend vat, see demo/main.stet, which `stet run demo/main.stet` runs.
 
 ## A controller
 
@@ -59,7 +59,7 @@ fn main() {
 | Call | What it does |
 |-|-|
 | `Recipe.parse(text)`, `Recipe.new(steps)` | Loads a recipe. Each step needs a name of its own. |
-| `actions.register(step, action)` | Gives a step its action, which may use ports and wait. The step completes when the action returns. |
+| `actions.register(step, action)` | Gives a step its action, which may use ports and wait. The step completes when the action returns, unless it was interrupted. |
 | `Batch.start(recipe, actions)` | Starts a batch. It fails if a step has no action. |
 | `batch.tick()` | Reads the clock, and runs the timed steps that are due. |
 | `batch.feed_ph(ph)` | The same, with a reading that was just taken. |
@@ -67,7 +67,7 @@ fn main() {
 | `batch.failed_step()`, `batch.retry(step)` | Names the step whose action failed, and runs that action again. |
 | `batch.plan` | Each step's status, time and shift, as last sent to `Board.show`. |
 
-Actions run inside those calls, so give each vat's batch a task of its own. A failed action doesn't fail the call. It goes to `Board.alert`, and the batch waits for a retry.
+Actions run inside those calls, so give each vat's batch a task of its own. A failed action doesn't fail the call. It goes to `Board.alert`, and the batch waits for a retry. An action also counts as failed if a cancel or a deadline of your task's cut one of its waits short, even though it returned. So put a time limit on a wait inside the action, and not around the call.
 
 ## Testing your controller
 
@@ -101,9 +101,9 @@ These hold for recipes of any length, and for any order of calls.
 
 ### Where the proofs stop
 
-- A claim can't name a call of a stored function. So "an action runs" means a call of `StepActions.run`, which is one line in step_actions.stet. The compiler keeps every other file from calling an action directly. That this line calls it once and passes on its failure, and that nothing else in that file calls one, is only tested.
+- A claim can't name a call of a stored function. So "an action runs" means a call of `StepActions.run`, a few lines in step_actions.stet. The compiler keeps every other file from calling an action directly. That `run` calls it once, passes on its failure and fails if it was interrupted, and that nothing else in that file calls one, is only tested.
 - They assume that your actions and providers don't themselves drive a batch, read the `Probe` or call `Board.show`.
-- They take your clock, your probe and your actions at their word. An action that returns has succeeded, so one whose wait is canceled has to fail with `ActionFailed`.
+- They take your clock, your probe and your actions at their word. An action that returns uninterrupted has succeeded, so one whose machine refuses or times out has to fail with `ActionFailed`.
 - An action that panics isn't reported to the board. The panic passes up through your call.
 
 ### What's only tested
@@ -112,4 +112,4 @@ These hold for recipes of any length, and for any order of calls.
 - The probe's limit of 5 seconds, the alert for a silent probe, and that no other alert is raised.
 - `SteadyClock`, the fakes, and batches that run in several tasks at once.
 
-tests/model.tests compares whole batches of up to 24 steps with a plain model, through failures, every kind of probe answer and a clock that goes back. test/importer.sh runs the examples above in a new project, and checks that a controller can't copy a batch or reach its actions.
+tests/model.tests compares whole batches of up to 24 steps with a plain model, through failures, every kind of probe answer and a clock that goes back. tests/interruptions.tests cancels calls and gives them deadlines, and checks that a step is done exactly when all its work was. test/importer.sh runs the examples above in a new project, and checks that a controller can't copy a batch or reach its actions.

@@ -197,6 +197,16 @@ test "an action that's interrupted isn't done, and the next one doesn't run" {
   })
 }
 
+test "an action that holds off a cancel until it has finished is done" {
+  runs.keeping(() => {
+    var actions = Actions.new()
+    actions.register("cut", () => { _ = tasks.uncanceled(1m, () => tasks.sleep(30s)) })
+    var batch = Batch.start(Recipe.parse("cut: after 0s"), actions)
+    tasks.cancel_when(() => batch.tick(), () => { _ = tasks.sleep(1s) })
+    expect batch.is_finished() and Board.alerts == []
+  })
+}
+
 test "polling reads the probe only while a step waits for it" {
   runs.keeping(() => {
     var batch = start("stir: after 5m\ndrain: at pH 6.2, expected after 1h")

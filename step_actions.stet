@@ -2,9 +2,10 @@
 // are private to this module, and the batch's claims are about `StepActions.run`. Nothing else
 // here may call one, and no proof would notice if it did.
 
+import tasks
 import ./recipes { Step }
 
-// Does a step's work. The step is complete when its action returns.
+// Does a step's work. The step is complete when its action returns without having been interrupted.
 pub type Action = later fn() fails ActionFailed
 pub data ActionFailed { reason: Text }
 
@@ -64,10 +65,13 @@ pub fn StepActions.new(steps: [Step], actions: Actions) -> StepActions fails Bad
 
 pub fn StepActions.size(self) -> Size { @in_order.size }
 
-// The proofs stop here, and take a call of this to be one run of the action, with the same ending.
-// So keep it to that one call.
+// The proofs stop here. They take a call of this to be one run of the action, which succeeds only
+// if the work was done. So keep it to that one call.
 pub fn StepActions.run(self, index: Size) fails ActionFailed {
   require index < @size()
 
-  @in_order[index]()
+  // A cancel or a deadline only ends the action's waits early, so it may return with work undone.
+  if tasks.within(forever, () => @in_order[index]()) is :cut_short(_) {
+    fail ActionFailed { reason: "it was interrupted" }
+  }
 }

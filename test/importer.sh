@@ -1,5 +1,5 @@
 #!/bin/sh
-# Imports the package into a new project, as README.md tells a controller to, with only the grant
+# Imports the package into a new project, as README.md tells a controller to, with only the grants
 # that it names. The README's examples have to pass there, and misuses have to be refused.
 set -eu
 
@@ -26,7 +26,7 @@ refused() {
 stet new "$scratch/controller" tool empty
 cd "$scratch/controller"
 stet add "$package" creamery/cheesemake
-echo "  may use Clock" >> package.stet
+echo "  may use Clock, tasks" >> package.stet
 example 1 > src/main.stet
 example 2 > src/main.tests
 stet test
