@@ -290,15 +290,14 @@ test "a canceled reading isn't blamed on the probe, and still updates the plan" 
   })
 }
 
-test "stopping the controller during a reading fires nothing, and blames only a careless probe" {
-  is_careless = each(false, true)
-  with Probe = SlowProbe { takes: 3s, is_careless } {
+test "stopping the controller during a reading fires nothing, and doesn't blame the probe" {
+  with Probe = SlowProbe { takes: 3s, is_careless: each(false, true) } {
     runs.keeping(() => {
       var batch = start("drain: at pH 6.2, expected after 1h")
       BatchClock.advance(2h)
       tasks.cancel_when(() => batch.poll(), () => { _ = tasks.sleep(1s) })
       expect Machines.operated == [] and minutes(batch.plan) == [120]
-      expect Board.alerts == if is_careless { [:probe_silent("drain")] } else { [] }
+      expect Board.alerts == []
     })
   }
 }
