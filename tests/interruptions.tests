@@ -129,3 +129,46 @@ test "a step is done exactly when all its work was" (lines: Lines, calls: List<I
     expect batch.is_finished()
   })
 }
+
+// A probe that takes a while, and may say anything if its wait is interrupted.
+type SlowProbe { takes: Duration, has_reading: Bool, if_interrupted: Excuse }
+type Excuse = canceled | no_reading | reading
+
+SlowProbe is Probe {
+  fn measure(self) -> Probe.measure {
+    if sleeps(@takes) {
+      return if @has_reading { :ph(6.0) } else { :no_reading }
+    }
+
+    match @if_interrupted {
+      :canceled => :canceled
+      :no_reading => :no_reading
+      :reading => :ph(6.0)
+    }
+  }
+}
+
+test "a probe is blamed exactly when it had its chance and gave no reading" (
+  interruption: Interruption,
+  has_reading: Bool,
+  if_interrupted: Excuse,
+) {
+  sim.set_max_delay(0ms)
+  takes = each(500ms, 2500ms, 4500ms, 5500ms, forever)
+  (allowed, had_its_chance) = match interruption {
+    :undisturbed => (5s, true)
+    :cancel(seconds) => (seconds * 1s, takes < seconds * 1s)
+    :deadline(seconds) => (seconds * 1s, seconds > 0)
+  }
+
+  with Probe = SlowProbe { takes, has_reading, if_interrupted } {
+    runs.keeping(() => {
+      var batch = start([Line { is_ph_step: true, job: [] }])
+      interrupt(interruption, () => batch.poll())
+      gave_reading = has_reading and takes < allowed
+      expect batch.is_finished() == gave_reading
+      expect Board.alerts
+        == if had_its_chance and not gave_reading { [:probe_silent("0")] } else { [] }
+    })
+  }
+}
