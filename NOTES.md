@@ -22,7 +22,7 @@
 - A call that has been canceled still starts the steps that are due. An action counts as interrupted once a wait of its own is cut short, or it's told of the cancel by asking. One that finishes inside `tasks.uncanceled` is done.
 - A failed step can't be skipped. If it was done by hand, its action has to return on a retry.
 - A probe that gives no reading within 5 seconds is reported once for each outage and step. `feed_ph` still works, for a reading taken by hand.
-- A reading that's interrupted fires nothing. The probe is reported as silent, unless the controller's task was canceled and the probe answers `:canceled`.
+- A reading that's interrupted fires nothing. The probe is reported as silent, unless the controller's task was canceled, or its deadline had passed before the probe was asked.
 - If the clock goes back, the batch's time stands still until the clock has caught up.
 - A recipe needs at least one step. A pH is from 0 to 14, with at most two decimal places, and a gap needs its unit (unless it's 0) and can't be negative.
 - A second action for the same step is refused. Actions for steps that a recipe doesn't have are ignored.

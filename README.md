@@ -112,4 +112,4 @@ These hold for recipes of any length, and for any order of calls.
 - The probe's limit of 5 seconds, the alert for a silent probe, and that no other alert is raised.
 - `SteadyClock`, the fakes, and batches that run in several tasks at once.
 
-tests/model.tests compares whole batches of up to 24 steps with a plain model, through failures, every kind of probe answer and a clock that goes back. tests/interruptions.tests cancels calls and gives them deadlines, and checks that a step is done exactly when all its work was. test/importer.sh runs the examples above in a new project, and checks that a controller can't copy a batch or reach its actions.
+tests/model.tests compares whole batches of up to 24 steps with a plain model, through failures, every kind of probe answer and a clock that goes back. tests/interruptions.tests cancels calls and gives them deadlines, and checks that a step is done exactly when all its work was, and that only a probe that had its chance is blamed. test/importer.sh runs the examples above in a new project, and checks that a controller can't copy a batch or reach its actions.

@@ -4,6 +4,7 @@ pub module
 
 must only panic explicitly
 
+import tasks
 import ./plans
 import ./recipes
 import ./schedules { Cue, Outcome, Schedule }
@@ -45,8 +46,7 @@ pub SteadyClock is BatchClock {
 }
 
 // The pH probe in a batch's vat. One that's unplugged or out of the curd must say :no_reading,
-// since a made-up low number would fire a step. One whose wait was interrupted should say
-// :canceled, or else it's reported as silent even when the controller is only stopping.
+// since a made-up low number would fire a step.
 pub port Probe {
   measure() within 5s -> ph(Ph) | no_reading
 }
@@ -264,13 +264,20 @@ pub fn Batch.poll(edit self) uses BatchClock, Board, Probe, tasks {
       @silence_reported_for = none
       @feed_ph(ph)
     }
-    :canceled => @tick()  // The controller is stopping, and the probe isn't at fault.
+    // The controller is stopping, and the probe isn't at fault.
+    :canceled => @tick()
+    :cut_short(_) if is_stopping() => @tick()
     :no_reading | :cut_short(_) | :timed_out | :malformed => {
       if @silence_reported_for != step { Board.alert(:probe_silent(step)) }
       @silence_reported_for = step
       @tick()
     }
   }
+}
+
+// A deadline doesn't count, or one that's shorter than the probe's limit would hide a hung probe.
+fn is_stopping() -> Bool {
+  tasks.cancel_reason() is some(reason) and reason is not :timed_out
 }
 
 pub data NothingToRetry { step: Text }
