@@ -19,6 +19,11 @@ test "a recipe is read from text" {
   ]
 }
 
+test "a comment doesn't swallow the step after a soft line break" {
+  text = "# Heat first\u{2028}heat: after 5m\ncut: after 40m"
+  expect Recipe.parse(text).steps.map(step => step.name) == ["heat", "cut"]
+}
+
 test "any trigger reads back as it was written" (trigger: Trigger) {
   text = match trigger {
     :after(gap) => "after {time.format_duration(gap)}"
