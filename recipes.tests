@@ -24,6 +24,42 @@ test "a comment doesn't swallow the step after a soft line break" {
   expect Recipe.parse(text).steps.map(step => step.name) == ["heat", "cut"]
 }
 
+// All that Unicode says must end a line.
+table Ending          | characters: Str {
+  lf                  | "\n"
+  cr_lf               | "\r\n"
+  cr                  | "\r"
+  vertical_tab        | "\u{b}"
+  form_feed           | "\u{c}"
+  next_line           | "\u{85}"
+  line_separator      | "\u{2028}"
+  paragraph_separator | "\u{2029}"
+}
+
+type Written = step | comment | blank
+
+test "every step that a maker sees on a line is read" (lines: List<(Written, Ending)>) {
+  var text = "", steps = List<Step>()
+  for index, (written, ending) in lines {
+    match written {
+      :step => {
+        text.add("step {index}: after 5m")
+        steps.push(timed("step {index}"))
+      }
+      :comment => text.add("# not now: after 1m")
+      :blank => text.add(" ")
+    }
+
+    text.add(ending.characters)
+  }
+
+  expect Recipe.parse(text + "last: after 5m").steps == steps + [timed("last")]
+  expect Recipe.parse(text + "oops") fails BadLine {
+    line_number: lines.size + 1,
+    problem: :not_a_step,
+  }
+}
+
 test "any trigger reads back as it was written" (trigger: Trigger) {
   text = match trigger {
     :after(gap) => "after {time.format_duration(gap)}"
