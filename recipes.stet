@@ -82,15 +82,22 @@ BadLine is Shown {
 // "drain: at pH 6.2, expected after 1h". It skips blank lines, and those that begin with #.
 pub fn Recipe.parse(text: Str) -> Recipe fails BadLine | BadRecipe {
   var steps = List<Step>()
-
-  // Some editors begin a file with a byte-order mark, which would end up in the first name.
-  for index, line in text.trim_prefix("\u{feff}").lines() {
+  for index, line in with_plain_line_ends(text).lines() {
     if line.is_blank() or line.trim().starts_with("#") { continue }
     step = parse_step(line) catch problem { fail BadLine { line_number: index + 1, problem } }
     steps.push(step)
   }
 
   Recipe.new(steps)
+}
+
+// `lines` knows only LF and CR LF, so a comment that ended with one of these would hide a step.
+const line_ends: List<Text> = ["\r\n", "\r", "\u{b}", "\u{c}", "\u{85}", "\u{2028}", "\u{2029}"]
+
+fn with_plain_line_ends(text: Str) -> Text {
+  var plain: Text = text
+  for line_end in line_ends { plain = plain.replace(line_end, "\n") }
+  plain
 }
 
 fn parse_step(line: Str) -> Step {
