@@ -24,6 +24,15 @@ test "a comment doesn't swallow the step after a soft line break" {
   expect Recipe.parse(text).steps.map(step => step.name) == ["heat", "cut"]
 }
 
+test "a word processor's spaces are trimmed like plain ones" {
+  space = each("\u{a0}", "\u{202f}", "\u{3000}")
+  text = "_# salt: after 1m\n_cut_:_after_5m_\ndrain:_at pH_6.2_,_expected after_1h_"
+  expect Recipe.parse(text.replace("_", space)).steps
+    == [timed("cut"), Step { name: "drain", trigger: :at_ph(6.2, 1h) }]
+}
+
+expect Recipe.parse("\u{a0}# salt: after 1m\ncut\u{a0}: after 5m").steps == [timed("cut")]
+
 // All that Unicode says must end a line.
 table Ending          | characters: Str {
   lf                  | "\n"
