@@ -25,6 +25,6 @@
 - A reading that's interrupted fires nothing. The probe is reported as silent, unless the controller's task was canceled, or its deadline had passed before the probe was asked.
 - If the clock goes back, the batch's time stands still until the clock has caught up.
 - A recipe needs at least one step. A pH is from 0 to 14, with at most two decimal places, and a gap needs its unit (unless it's 0) and can't be negative.
-- A recipe's lines may end with any of Unicode's line breaks.
+- A recipe's lines may end with any of Unicode's line breaks, and any kind of space around a name or a value is ignored.
 - A second action for the same step is refused. Actions for steps that a recipe doesn't have are ignored.
 - A printed plan gives hours and minutes since the batch started, and calls a shift of under a minute "on time".

@@ -1,6 +1,7 @@
 // A recipe's steps, and what each of them waits for.
 
 import time
+import unicode
 
 pub type Hundredths = Decimal(2)
 pub type Ph = Hundredths where 0 <= it <= 14
@@ -83,7 +84,7 @@ BadLine is Shown {
 pub fn Recipe.parse(text: Str) -> Recipe fails BadLine | BadRecipe {
   var steps = List<Step>()
   for index, line in with_plain_line_ends(text).lines() {
-    if line.is_blank() or line.trim().starts_with("#") { continue }
+    if line.is_blank() or unicode.trim(line).starts_with("#") { continue }
     step = parse_step(line) catch problem { fail BadLine { line_number: index + 1, problem } }
     steps.push(step)
   }
@@ -104,7 +105,7 @@ fn parse_step(line: Str) -> Step {
   (name, rest) = line.cut(':')
   trigger = rest else fail LineProblem.not_a_step
   if name.is_blank() { fail LineProblem.not_a_step }
-  Step { name: name.trim(), trigger: parse_trigger(trigger) }
+  Step { name: unicode.trim(name), trigger: parse_trigger(trigger) }
 }
 
 fn parse_trigger(text: Str) -> Trigger {
@@ -116,7 +117,9 @@ fn parse_trigger(text: Str) -> Trigger {
   :at_ph(parse_ph(target), parse_gap(expected))
 }
 
-fn text_after(keyword: Str, text: Str) -> Text? { (try text.trim().strip_prefix(keyword)).trim() }
+fn text_after(keyword: Str, text: Str) -> Text? {
+  unicode.trim(try unicode.trim(text).strip_prefix(keyword))
+}
 
 fn parse_gap(text: Str) -> Gap {
   duration = time.parse_duration(text) else fail LineProblem.bad_gap(text)
