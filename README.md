@@ -96,7 +96,7 @@ These hold for recipes of any length, and for any order of calls.
 - Going by `BatchClock`, a timed step waits its whole gap. That counts from `Batch.start`, or from a time that was read after the action before it returned. Each `tick`, `feed_ph`, `poll` and accepted `retry` reads the clock, and runs the timed steps that are due.
 - Apart from a retry, a pH step runs only on a reading at or below its target, which was fed in or taken by that same call while the step was waiting. Such a reading always runs it. A reading that was cut short never does, and `poll` reads the probe only while a step is waiting for it.
 - In the plan, each upcoming step is exactly its recipe's gap after the one before it (up to the last time that a Moment can hold), and no unfinished step is in the past. Each step's `first_planned` is what the recipe alone gives.
-- After each of those calls, `batch.plan` is up to date, and is the last plan that the batch showed on the board. The board shows a step as running before its action is called.
+- After `Batch.start` and each of those calls, `batch.plan` is up to date, and is the last plan that the batch showed on the board. The board shows a step as running before its action is called.
 - A list of steps is accepted as a recipe exactly when it isn't empty, and each step has a name of its own.
 
 ### Where the proofs stop

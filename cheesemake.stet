@@ -168,11 +168,11 @@ spec fn Batch.ph_allows(self, index: Int, reading: Ph?) -> Bool {
 
 // Whether the board now has this plan, given the one that it had before the call.
 spec fn is_on_board(plan: Plan, earlier: Plan) -> Bool {
-  if Board.show called {
-    last Board.show(shown) returned _ and identical(shown, plan)
-  } else {
-    identical(plan, earlier)
-  }
+  if Board.show called { was_shown_last(plan) } else { identical(plan, earlier) }
+}
+
+spec fn was_shown_last(plan: Plan) -> Bool {
+  last Board.show(shown) returned _ and identical(shown, plan)
 }
 
 // Whether the call read the clock, and left no timed step waiting that was due by then.
@@ -180,9 +180,12 @@ spec fn Batch.has_caught_up(self) -> Bool {
   not @schedule.should_begin(:tick) and any BatchClock.now returned time { time <= @schedule.now }
 }
 
-// The claims above cover every action, since nothing but these methods may run one or end a step.
+// The claims above cover every action, since nothing but these methods may run one, begin or end a
+// step, or take a batch back to its start.
 claim never uses StepActions.run except [perform]
 claim never uses perform except [Batch.advance]
+claim never uses Schedule.new except [Batch.start]
+claim never uses Schedule.begin except [Batch.advance]
 claim never uses Schedule.end except [Batch.advance]
 claim never uses Schedule.set_time except [Batch.advance]
 claim never uses Batch.advance except [Batch.tick, Batch.feed_ph, Batch.retry]
@@ -204,7 +207,7 @@ pub fn Batch.start(recipe: Recipe, actions: Actions) -> Batch fails BadActions
   }
 
   claim if succeeds {
-    result.plan == plans.of(result.schedule) and Board.show(result.plan) called
+    result.plan == plans.of(result.schedule) and was_shown_last(result.plan)
   }
 
   in_order = StepActions.new(recipe.steps, actions)

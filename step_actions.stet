@@ -23,11 +23,15 @@ BadActions is Shown {
   }
 }
 
-pub fn Actions.new() -> Actions { Actions { by_step: Map() } }
+pub fn Actions.new() -> Actions {
+  claim every step: Text { not result.has(step) }
+
+  Actions { by_step: Map() }
+}
 
 pub spec fn Actions.has(self, step: Str) -> Bool { @by_step.has(step) }
 
-pub fn Actions.register(edit self, step: Str, take action: Action) fails BadActions {
+pub fn Actions.register(edit self, step: Str, take action: Action) fails BadActions uses nothing {
   claim fails == (old @by_step).has(step)
   claim if succeeds { @by_step.has(step) and identical(@by_step[step], action) }
 
@@ -35,6 +39,9 @@ pub fn Actions.register(edit self, step: Str, take action: Action) fails BadActi
   claim every name, earlier in old @by_step {
     @by_step.has(name) and identical(@by_step[name], earlier)
   }
+
+  // No other step gains one.
+  claim every name, _ in @by_step { name == step or (old @by_step).has(name) }
 
   if @by_step.has(step) { fail :already_registered(step) }
   @by_step[step] = action
