@@ -4,6 +4,7 @@
 - **Is a retry a second run?** SPEC.md says that an action runs at most once per batch, and also that a failed one can be retried. Here an action that has succeeded never runs again, and one that has failed runs again only when the controller asks, once for each request. An action that fails halfway may have done part of its work, so a person should look before retrying.
 - **Does pH only fall?** A target counts as reached by one reading at or below it, since curd acidifies during a make. There's no step for a rising pH, and no filter for a noisy probe.
 - **Should a batch survive a restart?** SPEC.md doesn't ask for it, so a batch lives in memory. A controller that restarts can only begin a new batch, from the first step.
+- **Is a panic in an action a failed action?** Here it's a bug in the controller: it passes up through the call, and the batch is lost with it. The package could instead isolate each action and offer a retry, but the controller would then carry on after a bug.
 
 ## Rules that must always hold
 1. Nothing is done to my batch twice. A step's action runs once, and again only if it failed and I ask for a retry.

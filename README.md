@@ -67,7 +67,9 @@ fn main() {
 | `batch.failed_step()`, `batch.retry(step)` | Names the step whose action failed, and runs that action again. |
 | `batch.plan` | Each step's status, time and shift, as last sent to `Board.show`. |
 
-Actions run inside those calls, so give each vat's batch a task of its own. A failed action doesn't fail the call. It goes to `Board.alert`, and the batch waits for a retry. An action also counts as failed if a cancel or a deadline of your task's cut one of its waits short, even though it returned. So put a time limit on a wait inside the action, and not around the call.
+Actions run inside those calls, so give each vat's batch a task of its own. Give it its own `with`, `runs.keeping` and `Actions` too: an action uses the ports from where it was registered, so a shared one would drive the same machines for every vat.
+
+A failed action doesn't fail the call. It goes to `Board.alert`, and the batch waits for a retry. An action also counts as failed if a cancel or a deadline of your task's cut one of its waits short, even though it returned. So put a time limit on a wait inside the action, and not around the call.
 
 ## Testing your controller
 
@@ -104,7 +106,7 @@ These hold for recipes of any length, and for any order of calls.
 - A claim can't name a call of a stored function. So "an action runs" means a call of `StepActions.run`, a few lines in step_actions.stet. The compiler keeps every other file from calling an action directly. That `run` calls it once, passes on its failure and fails if it was interrupted, and that nothing else in that file calls one, is only tested.
 - They assume that your actions and providers don't themselves drive a batch, read the `Probe` or call `Board.show`.
 - They take your clock, your probe and your actions at their word. An action that returns uninterrupted has succeeded, so one whose machine refuses or times out has to fail with `ActionFailed`.
-- An action that panics isn't reported to the board. The panic passes up through your call.
+- An action that panics isn't reported to the board. The panic passes up through your call, and the batch is lost. To report it instead, have the action do its work in `tasks.isolated`, and fail with `ActionFailed` if that's stopped.
 
 ### What's only tested
 

@@ -340,6 +340,40 @@ test "batches in several vats share a recipe and actions, and don't disturb each
   }))
 }
 
+test "vats that each register their own actions drive their own machines" {
+  recipe = Recipe.parse("drain: at pH 6.2, expected after 1h\nturn: after 0s")
+  readings: List<Ph> = [6.0, 6.4, 6.2]
+  simulate(only: [], () => {
+    operated = tasks.map(readings, ph => {
+      var machines = FakeMachines {}
+      with Machines = edit machines, Probe = FakeProbe { ph } {
+        runs.keeping(() => {
+          var batch = Batch.start(recipe, actions_for(recipe))
+          batch.poll()
+        })
+      }
+
+      machines.operated
+    })
+
+    expect operated == [["drain", "turn"], [], ["drain", "turn"]]
+  })
+}
+
+test "an action uses the ports from where it was registered, and not its batch's" {
+  runs.keeping(() => {
+    recipe = Recipe.parse("cut: after 0s")
+    actions = actions_for(recipe)
+    var other_vat = FakeMachines {}
+    with Machines = edit other_vat {
+      var batch = Batch.start(recipe, actions)
+      batch.tick()
+    }
+
+    expect Machines.operated == ["cut"] and other_vat.operated == []
+  })
+}
+
 test "each message names its step" {
   expect "{Alert.probe_silent("mill")}"
     == `"mill" is waiting for a pH, but the probe gives no reading`

@@ -9,7 +9,8 @@ import ./recipes { Step }
 pub type Action = later fn() fails ActionFailed
 pub data ActionFailed { reason: Text }
 
-// The controller's actions, by the name of their step. One set can serve many recipes and batches.
+// The controller's actions, by the name of their step. One set can serve many recipes and batches,
+// but each action uses the ports from where it was written, so it always drives the same vat.
 pub type Actions { by_step: Map<Text, Action> }
 
 pub type BadActions = already_registered(step: Text) | missing(step: Text)
