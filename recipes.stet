@@ -5,7 +5,7 @@ import unicode
 
 pub type Hundredths = Decimal(2)
 pub type Ph = Hundredths where 0 <= it <= 14
-pub type Gap = Duration where it >= 0s
+pub type Gap = time.Seconds where it >= 0s
 
 // A gap counts from when the step before completed, or for the first step, from the batch's start.
 // A pH step's gap is only an estimate for the plan, and never fires the step.

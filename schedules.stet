@@ -1,5 +1,6 @@
 // Decides when each step of a batch begins. It's given the time, and runs no actions itself.
 
+import json { Json }
 import ./recipes { Ph, Recipe, Step }
 
 // What the first unfinished step is doing.
@@ -29,6 +30,9 @@ pub type Schedule {
       @steps[@completed_at.size],
       @now - previous_end(@started, @completed_at, @completed_at.size),
     )
+
+// A batch's record holds this, and is tested against the claims above when it's read.
+pub Schedule is Json { is_saved = true }
 
 spec fn has_waited(step: Step, waited: Duration) -> Bool {
   if step.trigger is :after(gap) { waited >= gap } else { waited >= 0s }
