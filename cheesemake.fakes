@@ -26,6 +26,22 @@ pub FakeBoard is Board {
   fn alert(edit self, alert: Alert) { @alerts.push(alert) }
 }
 
+// Somewhere for a batch to save. Pass it `Records.save`.
+pub port Records {
+  save(record: Str) fails SaveFailed
+}
+
+// Keeps each record, oldest first. While it has a `failure`, saves fail with that as their reason.
+pub shared type FakeRecords { pub saved: List<Text> = [], pub failure: Text? = none }
+
+pub FakeRecords is Records {
+  fn save(edit self, record: Str) fails SaveFailed {
+    if @failure is some(reason) { fail SaveFailed { reason } }
+    @saved.push(record)
+  }
+}
+
 with BatchClock = replaceable(FakeBatchClock {})
 with Probe = replaceable(FakeProbe {})
 with Board = replaceable(FakeBoard {})
+with Records = replaceable(FakeRecords {})

@@ -7,6 +7,7 @@ must only panic explicitly
 import tasks
 import ./plans
 import ./recipes
+import ./savers { Saver }
 import ./schedules { Cue, Outcome, Schedule }
 import ./step_actions { StepActions }
 
@@ -27,6 +28,8 @@ pub type Action = step_actions.Action
 pub type ActionFailed = step_actions.ActionFailed
 pub type Actions = step_actions.Actions
 pub type BadActions = step_actions.BadActions
+pub type Save = savers.Save
+pub type SaveFailed = savers.SaveFailed
 
 // The time that batches run by. It mustn't jump, since a jump forward would cut a wait short.
 pub port BatchClock {
@@ -60,13 +63,17 @@ pub port Board {
   alert(alert: Alert)
 }
 
-pub type Alert = action_failed(step: Text, reason: Text) | probe_silent(step: Text)
+pub type Alert =
+  | action_failed(step: Text, reason: Text)
+  | probe_silent(step: Text)
+  | save_failed(reason: Text)
 
 Alert is Shown {
   fn text(self) -> Text {
     match self {
       :action_failed(step, reason) => "\"{step}\" failed: {reason}"
       :probe_silent(step) => "\"{step}\" is waiting for a pH, but the probe gives no reading"
+      :save_failed(reason) => "no step will begin until the batch can be saved: {reason}"
     }
   }
 }
@@ -75,6 +82,7 @@ Alert is Shown {
 pub unique type Batch {
   schedule: Schedule,
   actions: StepActions,
+  saving: Saving = Saving {},
   pub readonly plan: Plan,  // The one that's on the board.
   // The step that a silent probe was last reported for, so that it isn't reported at every poll.
   silence_reported_for: Text? = none,
@@ -184,7 +192,7 @@ spec fn Batch.has_caught_up(self) -> Bool {
 // step, or take a batch back to its start.
 claim never uses StepActions.run except [perform]
 claim never uses perform except [Batch.advance]
-claim never uses Schedule.new except [Batch.start]
+claim never uses Schedule.new except [Batch.start, Batch.start_saving]
 claim never uses Schedule.begin except [Batch.advance]
 claim never uses Schedule.end except [Batch.advance]
 claim never uses Schedule.set_time except [Batch.advance]
@@ -217,11 +225,27 @@ pub fn Batch.start(recipe: Recipe, actions: Actions) -> Batch fails BadActions
   Batch { schedule, actions: in_order, plan }
 }
 
+// Starts a batch that can survive a restart. It gives `save` its record now, before each action is
+// called and after it ends. It's refused if the first save fails.
+pub fn Batch.start_saving(recipe: Recipe, actions: Actions, take save: Save) -> Batch
+    fails BadActions | SaveFailed uses BatchClock, Board, tasks {
+  in_order = StepActions.new(recipe.steps, actions)
+  schedule = Schedule.new(recipe, BatchClock.now())
+  saver = Saver.new(save)
+  saver.save(schedule)
+  plan = plans.of(schedule)
+  Board.show(plan)
+  Batch { schedule, actions: in_order, saving: Saving { saver }, plan }
+}
+
 pub fn Batch.is_finished(self) -> Bool {
   claim result == (@done_count() == @schedule.steps.size)
 
   @schedule.is_finished()
 }
+
+// Whether an outcome is still to be saved. If so, keep ticking, even once the batch has finished.
+pub fn Batch.needs_saving(self) -> Bool { @saving.is_behind }
 
 // Reads the clock, and runs the timed steps that are due.
 pub fn Batch.tick(edit self) uses BatchClock, Board, tasks {
@@ -353,7 +377,8 @@ fn Batch.advance(edit self, first_cue: Cue) {
 
   var cue = first_cue
   @schedule.set_time(BatchClock.now())
-  while @schedule.begin(cue) is some(index) {
+  @saving.catch_up(@schedule)
+  while @saving.allows_begin(@schedule, cue) and @schedule.begin(cue) is some(index) {
     invariant if perform called {
       cue is :tick
     } else {
@@ -381,6 +406,8 @@ fn Batch.advance(edit self, first_cue: Cue) {
       Board.alert(:action_failed(@schedule.steps[index].name, reason))
     }
 
+    @saving.note_outcome()
+    @saving.catch_up(@schedule)
     cue = :tick
   }
 
@@ -411,4 +438,39 @@ fn perform(index: Size, actions: StepActions) -> Outcome {
 
   actions.run(index) catch failure { return :failed(failure.reason) }
   :succeeded
+}
+
+// Keeps a batch's record up to date. With no saver, it does nothing.
+type Saving {
+  saver: Saver? = none,
+  is_behind: Bool = false,   // An outcome hasn't been saved yet.
+  is_failing: Bool = false,  // The last save failed, and the maker has been told.
+}
+
+// If the cue would begin a step, first saves a record that says it has, and returns whether that
+// worked. So a restart never finds a step waiting whose action has been called.
+fn Saving.allows_begin(edit self, schedule: Schedule, cue: Cue) -> Bool {
+  if @saver is none or not schedule.is_ready(cue) { return true }
+  var begun = copy schedule
+  _ = begun.begin(cue)
+  @save(begun)
+}
+
+fn Saving.note_outcome(edit self) { @is_behind = @saver is not none }
+
+fn Saving.catch_up(edit self, schedule: Schedule) {
+  if @is_behind { _ = @save(schedule) }
+}
+
+fn Saving.save(edit self, schedule: Schedule) -> Bool {
+  saver = @saver else return true
+  saver.save(schedule) catch failure {
+    if not @is_failing { Board.alert(:save_failed(failure.reason)) }
+    @is_failing = true
+    return false
+  }
+
+  @is_behind = false
+  @is_failing = false
+  true
 }

@@ -88,7 +88,7 @@ pub fn Schedule.begin(edit self, cue: Cue) -> Size? {
   @completed_at.size
 }
 
-fn Schedule.is_ready(self, cue: Cue) -> Bool {
+pub fn Schedule.is_ready(self, cue: Cue) -> Bool {
   step = @steps.get(@completed_at.size) else return false
   match (@activity, cue) {
     (:failed(_), :retry(name)) => name == step.name

@@ -1,0 +1,171 @@
+// When a batch saves, and what it does if it can't.
+
+import cheesemake { Actions, Alert, Batch, BatchClock, Board, Probe, Recipe, Records, SaveFailed }
+import runs
+import tasks
+import ./vat { FakeMachines, Machines, actions_except, minute, minutes, statuses }
+import ./vat { start, start_to_rennet, tick_at }
+
+with cheesemake, Machines = FakeMachines {}
+
+test "a batch saves at the start, and before and after each action, but not as time passes" {
+  runs.keeping(() => {
+    var actions = actions_except("rennet")
+    actions.register("rennet", () => Machines.operate("after {Records.saved.size} saves"))
+    var batch = start(actions)
+    expect Records.saved.size == 1
+
+    for now in 1..=60 {
+      BatchClock.time = minute(now)
+      Probe.ph = if now < 50 { 6.6 } else { 6.5 }
+      batch.poll()
+      batch.tick()
+      batch.feed_ph(6.6)
+      expect Records.saved.size == if now < 50 { 1 } else { 3 }
+    }
+
+    expect Machines.operated == ["after 2 saves"] and not batch.needs_saving()
+  })
+}
+
+test "a batch that has nowhere to save never needs to" {
+  runs.keeping(() => {
+    var batch = Batch.start(Recipe.parse(vat.recipe), actions_except())
+    batch.feed_ph(6.5)
+    expect Machines.operated == ["rennet"] and not batch.needs_saving()
+  })
+}
+
+test "a batch is refused if its first save fails" {
+  runs.keeping(() => {
+    Records.failure = "disk full"
+    expect start(actions_except()) fails SaveFailed { reason: "disk full" }
+    expect Board.plans == [] and Board.alerts == []
+  })
+}
+
+test "a batch that lacks an action doesn't replace the last one's record" {
+  runs.keeping(() => {
+    expect start(actions_except("drain")) fails :missing("drain")
+    expect Records.saved == []
+  })
+}
+
+test "a timed step waits until it can be saved, with one alert for each outage" {
+  runs.keeping(() => {
+    var batch = start_to_rennet(actions_except())
+    Records.failure = "disk full"
+    for now in [80, 90, 91, 92] { tick_at(edit batch, now) }
+    expect Machines.operated == ["rennet"] and Board.alerts == [:save_failed("disk full")]
+    expect statuses(batch)[1] == :waiting and minutes(batch) == [50, 92, 97, 157]
+    expect Board.plans.all(plan => plan.rows[1].status is not :running)
+
+    Records.failure = none
+    tick_at(edit batch, 93)
+    expect Machines.operated == ["rennet", "cut"] and minutes(batch) == [50, 93, 98, 158]
+
+    Records.failure = "unplugged"
+    tick_at(edit batch, 98)
+    expect Board.alerts == [:save_failed("disk full"), :save_failed("unplugged")]
+  })
+}
+
+test "after a failed save, a pH step needs another reading, and a retry another request" {
+  runs.keeping(() => {
+    var batch = start(actions_except())
+    Records.failure = "disk full"
+    batch.feed_ph(6.5)
+    Records.failure = none
+    batch.tick()
+    expect Machines.operated == [] and Records.saved.size == 1
+
+    Machines.jam = "empty"
+    batch.feed_ph(6.5)
+    Machines.jam = none
+    Records.failure = "disk full"
+    batch.retry("rennet")
+    Records.failure = none
+    batch.feed_ph(6.5)
+    expect Machines.operated == ["rennet"] and statuses(batch)[0] == :failed("empty")
+
+    batch.retry("rennet")
+    expect Machines.operated == ["rennet", "rennet"] and statuses(batch)[0] == :done
+  })
+}
+
+test "an outcome stands if its save fails, and each later call tries again" {
+  runs.keeping(() => {
+    var actions = Actions.new()
+    actions.register("cut", () => {
+      Records.failure = "disk full"
+      Machines.operate("cut")
+    })
+
+    Machines.jam = each(none, "jammed")
+    var batch = Batch.start_saving(Recipe.parse("cut: after 0s"), actions, Records.save)
+    batch.tick()
+    batch.tick()
+    expect statuses(batch) == [if Machines.jam is none { :done } else { :failed("jammed") }]
+    expect batch.needs_saving() and Board.alerts.count(alert => alert is :save_failed(_)) == 1
+
+    Records.failure = none
+    call = each("tick", "feed", "poll")
+    for _ in 0..2 {
+      match call {
+        "tick" => batch.tick()
+        "feed" => batch.feed_ph(7)
+        else => batch.poll()
+      }
+
+      expect Records.saved.size == 3 and not batch.needs_saving()
+    }
+
+    expect Machines.operated == ["cut"]
+  })
+}
+
+fn save_slowly(record: Str) {
+  if tasks.sleep(1s) is :woke { Records.save(record) }
+}
+
+// Stops the controller 10 s into the call.
+fn tick_and_stop(edit batch: Batch) {
+  if each(true, false) {
+    tasks.cancel_when(() => batch.tick(), () => { _ = tasks.sleep(10s) })
+  } else {
+    tasks.limit_waits(10s, () => batch.tick())
+  }
+}
+
+test "an action's end is saved even if the controller is stopping" {
+  runs.keeping(() => {
+    var actions = Actions.new()
+    actions.register("stir", () => { _ = tasks.sleep(20m) })
+    var batch = Batch.start_saving(Recipe.parse("stir: after 0s"), actions, save_slowly)
+    tick_and_stop(edit batch)
+    expect Records.saved.size == 3 and not batch.needs_saving()
+    expect Board.alerts == [:action_failed("stir", "it was interrupted")]
+  })
+}
+
+test "long after a stop, a save has to hold off the cancel too, or it counts as failed" {
+  runs.keeping(() => {
+    var actions = Actions.new()
+    actions.register("cut", () => { _ = tasks.uncanceled(2m, () => tasks.sleep(1m)) })
+    holds_off = each(true, false)
+    var batch = Batch.start_saving(Recipe.parse("cut: after 0s"), actions, record => {
+      if holds_off { tasks.uncanceled(30s, () => save_slowly(record)) } else { save_slowly(record) }
+    })
+
+    tick_and_stop(edit batch)
+    expect batch.is_finished() and batch.needs_saving() == not holds_off
+    expect Records.saved.size == if holds_off { 3 } else { 2 }
+    expect Board.alerts == if holds_off { [] } else { [:save_failed("it was interrupted")] }
+  })
+}
+
+test "a failed save's messages give its reason" {
+  expect "{Alert.save_failed("disk full")}"
+    == "no step will begin until the batch can be saved: disk full"
+  expect "{SaveFailed { reason: "disk full" }}" == "the batch couldn't be saved: disk full"
+}

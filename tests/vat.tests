@@ -1,0 +1,60 @@
+// One vat and its recipe, for the tests of saving and resuming. Times are minutes since the start.
+
+import cheesemake { ActionFailed, Actions, Batch, BatchClock, Recipe, Records, Status }
+
+pub const recipe = """
+  rennet: at pH 6.5, expected after 1h
+  cut: after 40m
+  stir: after 5m
+  drain: at pH 6.1, expected after 1h
+  """
+
+pub port Machines {
+  operate(step: Str) fails ActionFailed
+}
+
+pub shared type FakeMachines { pub operated: List<Text> = [], pub jam: Text? = none }
+
+pub FakeMachines is Machines {
+  fn operate(edit self, step: Str) fails ActionFailed {
+    @operated.push(step)
+    if @jam is some(reason) { fail ActionFailed { reason } }
+  }
+}
+
+pub fn actions_except(left_out: Str = "") -> Actions {
+  var actions = Actions.new()
+  for step in Recipe.parse(recipe).steps {
+    if step.name != left_out {
+      actions.register(step.name, () => Machines.operate(step.name))
+    }
+  }
+
+  actions
+}
+
+with cheesemake, Machines = FakeMachines {}
+
+// It isn't the epoch, so that counting from there would show.
+pub fn minute(n: Int) -> Moment { Moment.from_seconds(1_800_000_000) + n * 1m }
+
+pub fn start(actions: Actions) -> Batch {
+  BatchClock.time = minute(0)
+  Batch.start_saving(Recipe.parse(recipe), actions, Records.save)
+}
+
+pub fn tick_at(edit batch: Batch, now: Int) {
+  BatchClock.time = minute(now)
+  batch.tick()
+}
+
+// Starts a batch whose rennet goes in at 0:50.
+pub fn start_to_rennet(actions: Actions) -> Batch {
+  var batch = start(actions)
+  BatchClock.time = minute(50)
+  batch.feed_ph(6.5)
+  batch
+}
+
+pub fn minutes(batch: Batch) -> List<Int> { batch.plan.rows.map(row => (row.at - minute(0)) / 1m) }
+pub fn statuses(batch: Batch) -> List<Status> { batch.plan.rows.map(row => row.status) }
