@@ -7,6 +7,7 @@ must only panic explicitly
 import tasks
 import ./plans
 import ./recipes
+import ./records
 import ./savers { Saver }
 import ./schedules { Cue, Outcome, Schedule }
 import ./step_actions { StepActions }
@@ -30,6 +31,7 @@ pub type Actions = step_actions.Actions
 pub type BadActions = step_actions.BadActions
 pub type Save = savers.Save
 pub type SaveFailed = savers.SaveFailed
+pub type DamagedRecord = records.DamagedRecord
 
 // The time that batches run by. It mustn't jump, since a jump forward would cut a wait short.
 pub port BatchClock {
@@ -56,7 +58,7 @@ pub port Probe {
 
 // What the maker watches. Its operations can't wait, so that a display can't hold up a step.
 pub port Board {
-  // Called when a batch starts, and whenever its plan changes.
+  // Called when a batch starts or resumes, and whenever its plan changes.
   show(plan: Plan)
 
   // Called when the batch can't go on without someone's help.
@@ -67,6 +69,7 @@ pub type Alert =
   | action_failed(step: Text, reason: Text)
   | probe_silent(step: Text)
   | save_failed(reason: Text)
+  | step_in_doubt(step: Text, began: Moment, batch_started: Moment)
 
 Alert is Shown {
   fn text(self) -> Text {
@@ -74,6 +77,10 @@ Alert is Shown {
       :action_failed(step, reason) => "\"{step}\" failed: {reason}"
       :probe_silent(step) => "\"{step}\" is waiting for a pH, but the probe gives no reading"
       :save_failed(reason) => "no step will begin until the batch can be saved: {reason}"
+      :step_in_doubt(step, began, batch_started) => {
+        at = plans.hours_and_minutes(began - batch_started)
+        "\"{step}\" is in doubt: it began at {at}, and may not have finished"
+      }
     }
   }
 }
@@ -238,6 +245,26 @@ pub fn Batch.start_saving(recipe: Recipe, actions: Actions, take save: Save) -> 
   Batch { schedule, actions: in_order, saving: Saving { saver }, plan }
 }
 
+// Carries on from a batch's latest record, and goes on saving. It shows the plan, and reports a
+// step that has failed or is in doubt. No action runs until the next call.
+pub fn Batch.resume(record: Str, actions: Actions, take save: Save) -> Batch
+    fails DamagedRecord | BadActions uses BatchClock, Board {
+  var schedule = records.read(record)
+  in_order = StepActions.new(schedule.steps, actions)
+  schedule.resume(BatchClock.now())
+  plan = plans.of(schedule)
+  Board.show(plan)
+  if schedule.steps.get(schedule.completed_at.size) is some(step) {
+    match schedule.activity {
+      :failed(reason) => Board.alert(:action_failed(step.name, reason))
+      :in_doubt(began) => Board.alert(:step_in_doubt(step.name, began, schedule.started))
+      :waiting | :running => {}
+    }
+  }
+
+  Batch { schedule, actions: in_order, saving: Saving { saver: Saver.new(save) }, plan }
+}
+
 pub fn Batch.is_finished(self) -> Bool {
   claim result == (@done_count() == @schedule.steps.size)
 
@@ -313,8 +340,9 @@ NothingToRetry is Shown {
   fn text(self) -> Text { "\"{@step}\" isn't a step that has failed" }
 }
 
-// Runs a failed action again at once, and carries on from there. If it fails again, that's reported
-// as before. Naming the step keeps a second press of a button from retrying some later one.
+// Runs the action of a step that has failed or is in doubt at once, and carries on from there. If
+// it fails, that's reported as before. Naming the step keeps a second press of a button from
+// retrying some later one.
 pub fn Batch.retry(edit self, step: Str) fails NothingToRetry uses BatchClock, Board, tasks {
   claim succeeds == (old @schedule).should_begin(:retry(step))
   claim if succeeds { perform((old self).done_count()) called } else { perform never called }
@@ -325,15 +353,28 @@ pub fn Batch.retry(edit self, step: Str) fails NothingToRetry uses BatchClock, B
   claim if succeeds { @has_caught_up() and @plan == plans.of(@schedule) }
   claim if fails { identical(self, old self) }
 
-  if @failed_step() != step { fail NothingToRetry { step } }
+  if not @schedule.is_ready(:retry(step)) { fail NothingToRetry { step } }
   @advance(:retry(step))
 }
 
-// The name of the step that's waiting for a retry, if there is one.
+// The name of the step whose action failed, if there is one.
 pub fn Batch.failed_step(self) -> Text? {
-  claim every name: Text { (result == name) == @schedule.should_begin(:retry(name)) }
+  claim every name: Text {
+    (result == name) == (@schedule.activity is :failed(_) and @schedule.should_begin(:retry(name)))
+  }
 
   if @schedule.activity is not :failed(_) { return none }
+  @schedule.steps[@schedule.completed_at.size].name
+}
+
+// The name of the step whose action had begun when the controller died, if there is one.
+pub fn Batch.step_in_doubt(self) -> Text? {
+  claim every name: Text {
+    (result == name)
+      == (@schedule.activity is :in_doubt(_) and @schedule.should_begin(:retry(name)))
+  }
+
+  if @schedule.activity is not :in_doubt(_) { return none }
   @schedule.steps[@schedule.completed_at.size].name
 }
 

@@ -4,8 +4,9 @@ import unicode
 import ./recipes { Step }
 import ./schedules { Schedule }
 
-// One step at most is waiting, running or failed. Those before it are done, and the rest upcoming.
-pub type Status = done | waiting | running | failed(reason: Text) | upcoming
+// One step at most is waiting, running, failed or in doubt. Those before it are done, and the rest
+// upcoming.
+pub type Status = done | waiting | running | failed(reason: Text) | in_doubt | upcoming
 
 pub data Row {
   step: Step,
@@ -38,7 +39,7 @@ pub fn of(schedule: Schedule) -> Plan {
     status = status_of(schedule, index)
     at = match status {
       :done => schedule.completed_at[index]
-      :running | :failed(_) => schedule.now
+      :running | :failed(_) | :in_doubt => schedule.now
       // An overdue step can't happen sooner than now, so it pushes the later ones back as it waits.
       :waiting => max(at + step.trigger.gap(), schedule.now)
       :upcoming => at + step.trigger.gap()
@@ -59,6 +60,7 @@ fn status_of(schedule: Schedule, index: Size) -> Status {
     :waiting => :waiting
     :running => :running
     :failed(reason) => :failed(reason)
+    :in_doubt(_) => :in_doubt
   }
 }
 
@@ -83,6 +85,7 @@ spec fn is_right(rows: [Row], index: Int, schedule: Schedule) -> Bool {
         :waiting => row.status is :waiting and row.at == max(before + gap, schedule.now)
         :running => row.status is :running and row.at == schedule.now
         :failed(reason) => row.status == :failed(reason) and row.at == schedule.now
+        :in_doubt(_) => row.status is :in_doubt and row.at == schedule.now
       }
     }
 }
@@ -103,7 +106,7 @@ Plan is Shown {
   }
 }
 
-fn hours_and_minutes(time: Duration) -> Text { "{time / 1h}:{(time % 1h / 1m).zero_pad(2)}" }
+pub fn hours_and_minutes(time: Duration) -> Text { "{time / 1h}:{(time % 1h / 1m).zero_pad(2)}" }
 
 fn shift_text(shift: Duration) -> Text {
   minutes = shift / 1m
@@ -116,6 +119,7 @@ fn status_text(row: Row) -> Text {
     (:done, _) => "done"
     (:running, _) => "running"
     (:failed(reason), _) => "FAILED: {reason}"
+    (:in_doubt, _) => "IN DOUBT"
     (:waiting, :after(_)) => "waiting"
     (:waiting, :at_ph(target, _)) => "waiting for pH {target}"
     (:upcoming, :after(_)) => "upcoming"

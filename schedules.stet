@@ -3,8 +3,8 @@
 import json { Json }
 import ./recipes { Ph, Recipe, Step }
 
-// What the first unfinished step is doing.
-pub type Activity = waiting | running | failed(reason: Text)
+// What the first unfinished step is doing. It's in doubt if the controller died while it ran.
+pub type Activity = waiting | running | failed(reason: Text) | in_doubt(began: Moment)
 
 // What prompted the controller's call.
 pub type Cue = tick | reading(Ph) | retry(name: Text)
@@ -30,6 +30,13 @@ pub type Schedule {
       @steps[@completed_at.size],
       @now - previous_end(@started, @completed_at, @completed_at.size),
     )
+  claim if @activity is :in_doubt(began) {
+    began <= @now
+      and has_waited(
+        @steps[@completed_at.size],
+        began - previous_end(@started, @completed_at, @completed_at.size),
+      )
+  }
 
 // A batch's record holds this, and is tested against the claims above when it's read.
 pub Schedule is Json { is_saved = true }
@@ -73,6 +80,12 @@ pub fn Schedule.set_time(edit self, now: Moment) {
   @now = max(@now, now)
 }
 
+// Carries on from a schedule that was saved. A running step was saved just as it began.
+pub fn Schedule.resume(edit self, now: Moment) {
+  if @activity is :running { @activity = :in_doubt(@now) }
+  @now = max(@now, now)
+}
+
 // Begins the current step if it's ready, and returns its index. The caller then has to run its
 // action, and call `end`.
 pub fn Schedule.begin(edit self, cue: Cue) -> Size? {
@@ -91,7 +104,7 @@ pub fn Schedule.begin(edit self, cue: Cue) -> Size? {
 pub fn Schedule.is_ready(self, cue: Cue) -> Bool {
   step = @steps.get(@completed_at.size) else return false
   match (@activity, cue) {
-    (:failed(_), :retry(name)) => name == step.name
+    (:failed(_) | :in_doubt(_), :retry(name)) => name == step.name
     (:waiting, :tick | :reading(_)) => match step.trigger {
       :after(gap) => @now - (@completed_at.last() else @started) >= gap
       :at_ph(target, _) => cue is :reading(ph) and ph <= target
@@ -125,7 +138,7 @@ pub spec fn Schedule.should_begin(self, cue: Cue) -> Bool {
   index = @completed_at.size
   if index >= @steps.size { return false }
   if cue is :retry(name) {
-    return @activity is :failed(_) and @steps[index].name == name
+    return @activity is :failed(_) | :in_doubt(_) and @steps[index].name == name
   }
 
   since = if index == 0 { @started } else { @completed_at[index - 1] }

@@ -56,5 +56,25 @@ pub fn start_to_rennet(actions: Actions) -> Batch {
   batch
 }
 
+// Resumes from the last record, as a controller does after it has died.
+pub fn resume_at(now: Int) -> Batch {
+  BatchClock.time = minute(now)
+  Batch.resume(Records.saved.last() else panic("nothing was saved"), actions_except(), Records.save)
+}
+
+// Makes a call in which the controller dies, just after an action has done its work.
+pub fn die_in_action(call: fn()) {
+  saves = Records.saved.size
+  call()
+  Records.saved.truncate(saves + 1)
+}
+
+// Leaves the record of a batch whose controller died in the rennet's action, at 0:50.
+pub fn die_in_rennet() {
+  var batch = start(actions_except())
+  BatchClock.time = minute(50)
+  die_in_action(() => batch.feed_ph(6.5))
+}
+
 pub fn minutes(batch: Batch) -> List<Int> { batch.plan.rows.map(row => (row.at - minute(0)) / 1m) }
 pub fn statuses(batch: Batch) -> List<Status> { batch.plan.rows.map(row => row.status) }

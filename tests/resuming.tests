@@ -1,0 +1,163 @@
+// What a batch is like after a restart.
+
+import cheesemake { Batch, BatchClock, Board, DamagedRecord, Probe, Recipe, Records }
+import runs
+import sim
+import tasks
+import ./vat { FakeMachines, Machines, actions_except, die_in_action, die_in_rennet }
+import ./vat { minute, minutes, resume_at, start, start_to_rennet, statuses, tick_at }
+
+with cheesemake, Machines = FakeMachines {}
+
+fn shifts(batch: Batch) -> List<Int> { batch.plan.rows.map(row => row.shift() / 1m) }
+
+test "a resumed batch keeps its times, carries on and goes on saving" {
+  runs.keeping(() => {
+    _ = start_to_rennet(actions_except())
+
+    // At 0:20, the clock is behind the record.
+    var batch = resume_at(each(70, 20))
+    expect Machines.operated == ["rennet"] and Board.alerts == [] and Records.saved.size == 3
+    expect Board.plans.last() == batch.plan and batch.plan.started == minute(0)
+    expect statuses(batch) == [:done, :waiting, :upcoming, :upcoming]
+    expect minutes(batch) == [50, 90, 95, 155] and shifts(batch) == [-10, -10, -10, -10]
+
+    for now in [60, 89] { tick_at(edit batch, now) }
+    expect Machines.operated == ["rennet"]
+    tick_at(edit batch, 90)
+    expect Machines.operated == ["rennet", "cut"]
+    expect statuses(resume_at(91)) == [:done, :done, :waiting, :upcoming]
+  })
+}
+
+test "a step that fell due while the controller was down runs at the first tick, alone" {
+  runs.keeping(() => {
+    _ = start_to_rennet(actions_except())
+    var batch = resume_at(120)
+    expect Machines.operated == ["rennet"] and statuses(batch)[1] == :waiting
+    expect minutes(batch) == [50, 120, 125, 185] and shifts(batch) == [-10, 20, 20, 20]
+
+    batch.tick()
+    expect Machines.operated == ["rennet", "cut"]
+  })
+}
+
+test "a finished batch is still finished" {
+  runs.keeping(() => {
+    var batch = start_to_rennet(actions_except())
+    for now in [90, 95] { tick_at(edit batch, now) }
+    batch.feed_ph(6.1)
+
+    var resumed = resume_at(500)
+    resumed.feed_ph(4)
+    expect resumed.is_finished() and resumed.plan == batch.plan
+    expect Machines.operated == ["rennet", "cut", "stir", "drain"] and Board.alerts == []
+  })
+}
+
+test "a failed step is still failed, with its reason, and is reported again" {
+  reason = "the \"harp\"\nest cassée"
+  runs.keeping(() => {
+    var batch = start_to_rennet(actions_except())
+    Machines.jam = reason
+    tick_at(edit batch, 90)
+    Machines.jam = none
+    Board.alerts.clear()
+
+    batch = resume_at(100)
+    expect statuses(batch)[1] == :failed(reason) and Board.alerts == [:action_failed("cut", reason)]
+    expect batch.failed_step() == "cut" and batch.step_in_doubt() is none
+
+    BatchClock.time = minute(102)
+    batch.retry("cut")
+    expect statuses(batch)[1] == :done and minutes(batch) == [50, 102, 107, 167]
+  })
+}
+
+test "a step whose action had begun is in doubt, and holds up the batch" {
+  runs.keeping(() => {
+    die_in_rennet()
+    var batch = resume_at(70)
+    expect batch.step_in_doubt() == "rennet" and batch.failed_step() is none
+    expect statuses(batch) == [:in_doubt, :upcoming, :upcoming, :upcoming]
+    expect minutes(batch) == [70, 110, 115, 175]
+    expect "{batch.plan}".starts_with("1:10  rennet  10 min late  IN DOUBT\n")
+
+    tick_at(edit batch, 200)
+    batch.feed_ph(6.0)
+    batch.poll()
+    expect Machines.operated == ["rennet"] and minutes(batch) == [200, 240, 245, 305]
+    expect Probe.measure never called and Records.saved.size == 2
+    expect Board.alerts == [:step_in_doubt("rennet", minute(50), minute(0))]
+    expect "{Board.alerts[0]}"
+      == `"rennet" is in doubt: it began at 0:50, and may not have finished`
+  })
+}
+
+test "a panic in an action leaves its step in doubt" {
+  sim.allow_panics(1)
+  expect tasks.isolated(() => runs.keeping(() => {
+    var actions = actions_except("rennet")
+    actions.register("rennet", () => panic("a bug"))
+    var batch = Batch.start_saving(Recipe.parse(vat.recipe), actions, Records.save)
+    batch.feed_ph(6.5)
+  })) fails tasks.StopReport { .. }
+
+  runs.keeping(() => { expect resume_at(70).step_in_doubt() == "rennet" })
+}
+
+test "a step in doubt is retried with no new reading, and can be left in doubt again" {
+  runs.keeping(() => {
+    die_in_rennet()
+    var batch = resume_at(70)
+    BatchClock.time = minute(72)
+    expect batch.retry("cut") fails cheesemake.NothingToRetry { step: "cut" }
+    die_in_action(() => batch.retry("rennet"))
+    expect Machines.operated == ["rennet", "rennet"] and batch.step_in_doubt() is none
+    expect statuses(batch)[0] == :done and minutes(batch) == [72, 112, 117, 177]
+
+    expect resume_at(80).step_in_doubt() == "rennet"
+    expect Board.alerts.last() == :step_in_doubt("rennet", minute(72), minute(0))
+  })
+}
+
+test "a step whose end wasn't saved is in doubt, unless a later tick saved it" {
+  runs.keeping(() => {
+    var actions = actions_except("cut")
+    actions.register("cut", () => Records.failure = "disk full")
+    var batch = start_to_rennet(actions)
+    for now in [90, 91] { tick_at(edit batch, now) }
+    expect statuses(batch)[1] == :done and minutes(batch)[1] == 90
+    expect Board.alerts == [:save_failed("disk full")]
+
+    if each(true, false) {
+      expect resume_at(91).step_in_doubt() == "cut"
+    } else {
+      Records.failure = none
+      tick_at(edit batch, 92)
+      batch = resume_at(93)
+      expect statuses(batch) == [:done, :done, :waiting, :upcoming]
+      expect minutes(batch) == [50, 90, 95, 155]
+    }
+  })
+}
+
+test "a damaged record or a missing action is refused, and nothing happens" {
+  runs.keeping(() => {
+    _ = start_to_rennet(actions_except())
+    Board.plans.clear()
+    record = Records.saved[2]
+    actions = actions_except()
+    for at in 0..record.size {
+      changed = "{record[..at]}{if record[at] == '1' { "2" } else { "1" }}{record[at + 1..]}"
+      expect Batch.resume(record[..at], actions, Records.save) fails DamagedRecord { .. }
+      expect Batch.resume(changed, actions, Records.save) fails DamagedRecord { .. }
+    }
+
+    step = each("drain", "rennet")
+    expect Batch.resume(record, actions_except(step), Records.save) fails :missing(step)
+    expect Board.plans == [] and Board.alerts == []
+    expect Records.saved.size == 3 and Machines.operated == ["rennet"]
+    expect "{DamagedRecord { reason: "it's empty" }}" == "the batch's record is damaged: it's empty"
+  })
+}
