@@ -32,6 +32,7 @@ pub type BadActions = step_actions.BadActions
 pub type Save = savers.Save
 pub type SaveFailed = savers.SaveFailed
 pub type DamagedRecord = records.DamagedRecord
+pub type BadConfirmation = schedules.BadConfirmation
 
 // The time that batches run by. It mustn't jump, since a jump forward would cut a wait short.
 pub port BatchClock {
@@ -203,7 +204,7 @@ claim never uses Schedule.new except [Batch.start, Batch.start_saving]
 claim never uses Schedule.begin except [Batch.advance]
 claim never uses Schedule.end except [Batch.advance]
 claim never uses Schedule.set_time except [Batch.advance]
-claim never uses Batch.advance except [Batch.tick, Batch.feed_ph, Batch.retry]
+claim never uses Batch.advance except [Batch.tick, Batch.feed_ph, Batch.retry, Batch.confirm]
 
 // Starts the first step's wait, and shows the plan. No action runs until the next call.
 pub fn Batch.start(recipe: Recipe, actions: Actions) -> Batch fails BadActions
@@ -233,7 +234,7 @@ pub fn Batch.start(recipe: Recipe, actions: Actions) -> Batch fails BadActions
 }
 
 // Starts a batch that can survive a restart. It gives `save` its record now, before each action is
-// called and after it ends. It's refused if the first save fails.
+// called, after it ends and after a confirmation. It's refused if the first save fails.
 pub fn Batch.start_saving(recipe: Recipe, actions: Actions, take save: Save) -> Batch
     fails BadActions | SaveFailed uses BatchClock, Board, tasks {
   in_order = StepActions.new(recipe.steps, actions)
@@ -355,6 +356,15 @@ pub fn Batch.retry(edit self, step: Str) fails NothingToRetry uses BatchClock, B
 
   if not @schedule.is_ready(:retry(step)) { fail NothingToRetry { step } }
   @advance(:retry(step))
+}
+
+// Marks the step that's in doubt as done, without calling its action, and runs the timed steps that
+// are then due. The next gap counts from `finished`, which is from when the step began up to now.
+pub fn Batch.confirm(edit self, step: Str, finished: Moment? = none) fails BadConfirmation
+    uses BatchClock, Board, tasks {
+  @schedule.confirm(step, finished, BatchClock.now())
+  @saving.note_outcome()
+  @advance(:tick)
 }
 
 // The name of the step whose action failed, if there is one.

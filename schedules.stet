@@ -133,6 +133,34 @@ pub fn Schedule.end(edit self, outcome: Outcome) {
   }
 }
 
+pub type BadConfirmation = not_in_doubt(step: Text) | too_early(step: Text) | too_late(step: Text)
+
+BadConfirmation is Shown {
+  fn text(self) -> Text {
+    match self {
+      :not_in_doubt(step) => "\"{step}\" isn't a step that's in doubt"
+      :too_early(step) => "\"{step}\" can't have finished before it began"
+      :too_late(step) => "\"{step}\" can't have finished later than now"
+    }
+  }
+}
+
+// Marks the step that's in doubt as done. It sets the time too, unless it's refused.
+pub fn Schedule.confirm(edit self, step: Str, finished: Moment?, clock: Moment)
+    fails BadConfirmation {
+  :in_doubt(began) = @activity else fail :not_in_doubt(step)
+  if @steps[@completed_at.size].name != step { fail :not_in_doubt(step) }
+
+  now = max(@now, clock)
+  at = finished else now
+  if at < began { fail :too_early(step) }
+  if at > now { fail :too_late(step) }
+
+  @now = now
+  @activity = :waiting
+  @completed_at.push(at)
+}
+
 // The rule for beginning a step, in the recipe's terms.
 pub spec fn Schedule.should_begin(self, cue: Cue) -> Bool {
   index = @completed_at.size
