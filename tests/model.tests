@@ -1,7 +1,7 @@
 // Compares a batch with a plain model of the rules, using only what a controller can import.
 
 import cheesemake { ActionFailed, Actions, Alert, Batch, Ph, Recipe, Status, Step }
-import cheesemake { BatchClock, Board, Probe }
+import cheesemake { BatchClock, Board, Probe, Records, SaveFailed }
 import random
 import runs
 
@@ -17,7 +17,18 @@ type Offset = Int where -3 <= it <= 3  // From the current step.
 data Line { gap: Minutes, target: Level?, takes: Minutes, failures: Failures }
 type Lines = List<Line> where 1 <= it.size <= 4
 type Answer = ph(Level) | no_reading | timed_out | malformed | cut_short | canceled
-type Call = wait(Minutes) | set_back(Minutes) | tick | feed(Level) | poll(Answer) | retry(Offset)
+type Room = Int where 0 <= it <= 3  // How many more saves will work.
+
+type Call =
+  | wait(Minutes)
+  | set_back(Minutes)
+  | tick
+  | feed(Level)
+  | poll(Answer)
+  | retry(Offset)
+  | confirm(Offset, minutes_ago: Offset?)
+  | set_room(Room?)
+  | restart
 
 const every_call: List<Call> = [
   :wait(1),
@@ -36,7 +47,18 @@ const every_call: List<Call> = [
   :poll(:malformed),
   :poll(:cut_short),
   :poll(:canceled),
+  :confirm(0, none),
+  :confirm(0, -1),
+  :confirm(0, 1),
+  :confirm(0, 3),
+  :confirm(1, none),
+  :set_room(1),
+  :set_room(none),
+  :restart,
 ]
+
+// What a restart finds.
+data Saved { now: Int = 0, done_at: List<Int> = [], is_stuck: Bool = false, began: Int? = none }
 
 data Model {
   lines: List<Line>,
@@ -48,9 +70,42 @@ data Model {
   alerts: List<Alert> = [],
   measurements: Int = 0,
   is_outage_reported: Bool = false,
+  is_saving: Bool,
+  in_doubt_since: Int? = none,
+  saved: List<Saved> = [Saved {}],
+  room: Int? = none,
+  is_unsaved: Bool = false,
+  is_disk_reported: Bool = false,
 }
 
+fn Model.is_held_up(self) -> Bool { @is_stuck or @in_doubt_since is not none }
+
+fn Model.save(edit self, began: Int?) -> Bool {
+  if not @is_saving { return true }
+  if @room == 0 {
+    if not @is_disk_reported { @alerts.push(:save_failed("disk full")) }
+    @is_disk_reported = true
+    return false
+  }
+
+  @room = @room.map(left => left - 1)
+  @saved.push(Saved { now: @now, done_at: @done_at, is_stuck: @is_stuck and began is none, began })
+  @is_unsaved = false
+  @is_disk_reported = false
+  true
+}
+
+fn Model.save_outcome(edit self) { @is_unsaved = not @save(none) }
+
+fn Model.begin_call(edit self) {
+  @now = max(@now, @clock)
+  if @is_unsaved { @save_outcome() }
+}
+
+// Runs the current step's action if a save allows it, and then the steps that are due.
 fn Model.run_action(edit self) {
+  if not @save(@now) { return }
+  @in_doubt_since = none
   index = @done_at.size
   earlier = @runs.count(run => run.0 == index)
   @is_stuck = earlier < @lines[index].failures
@@ -63,10 +118,13 @@ fn Model.run_action(edit self) {
   } else {
     @done_at.push(@now)
   }
+
+  @save_outcome()
+  @run_due_steps()
 }
 
 fn Model.run_due_steps(edit self) {
-  while not @is_stuck and @lines.get(@done_at.size) is some(line) {
+  if not @is_held_up() and @lines.get(@done_at.size) is some(line) {
     if line.target is not none or @now < (@done_at.last() else 0) + line.gap { return }
     @run_action()
   }
@@ -74,12 +132,12 @@ fn Model.run_due_steps(edit self) {
 
 // The pH that the batch is waiting for.
 fn Model.target(self) -> Level? {
-  if @is_stuck { none } else { @lines.get(@done_at.size)?.target }
+  if @is_held_up() { none } else { @lines.get(@done_at.size)?.target }
 }
 
 fn Model.read(edit self, level: Level?) {
-  @now = max(@now, @clock)
-  if level is some(ph) and @target() is some(most) and ph <= most { @run_action() }
+  @begin_call()
+  if level is some(ph) and @target() is some(most) and ph <= most { return @run_action() }
   @run_due_steps()
 }
 
@@ -100,15 +158,46 @@ fn Model.poll(edit self, answer: Answer) {
 }
 
 fn Model.retry(edit self) {
-  @now = max(@now, @clock)
+  @begin_call()
   @run_action()
-  @run_due_steps()
 }
+
+// Returns whether it was accepted.
+fn Model.confirm(edit self, offset: Offset, finished: Int?) -> Bool {
+  now = max(@now, @clock)
+  began = @in_doubt_since else return false
+  if offset != 0 or not (began <= (finished else now) <= now) { return false }
+  @now = now
+  @in_doubt_since = none
+  @done_at.push(finished else now)
+  @save_outcome()
+  @run_due_steps()
+  true
+}
+
+fn Model.restart(edit self) {
+  saved = @saved[@saved.size - 1]
+  @now = max(saved.now, @clock)
+  @done_at = saved.done_at
+  @is_stuck = saved.is_stuck
+  @in_doubt_since = saved.began
+  @is_outage_reported = false
+  @is_disk_reported = false
+  @is_unsaved = false
+
+  step = "{@done_at.size}"
+  if @is_stuck { @alerts.push(:action_failed(step, @last_jam())) }
+  if saved.began is some(began) {
+    @alerts.push(:step_in_doubt(step, morning + began * 1m, morning))
+  }
+}
+
+fn Model.last_jam(self) -> Text { "jam {@runs.count(run => run.0 == @done_at.size) - 1}" }
 
 fn Model.plan(self) -> List<Int> {
   var times = copy @done_at
   for line in @lines[@done_at.size..] {
-    is_stuck = @is_stuck and times.size == @done_at.size
+    is_stuck = @is_held_up() and times.size == @done_at.size
     times.push(if is_stuck { @now } else { max(@now, (times.last() else 0) + line.gap) })
   }
 
@@ -123,8 +212,9 @@ fn Model.shifts(self) -> List<Int> {
 fn Model.statuses(self) -> List<Status> {
   var statuses = List.filled(@done_at.size, Status.done)
   if statuses.size < @lines.size {
-    tries = @runs.count(run => run.0 == @done_at.size)
-    statuses.push(if @is_stuck { :failed("jam {tries - 1}") } else { :waiting })
+    statuses.push(
+      if @is_stuck { :failed(@last_jam()) } else if @is_held_up() { :in_doubt } else { :waiting }
+    )
   }
 
   statuses.grow_to(@lines.size, :upcoming)
@@ -150,29 +240,58 @@ FakeJournal is Journal {
 
 with Journal = FakeJournal {}
 
+port Space {
+  take_room() -> Bool
+}
+
+shared type FakeSpace { room: Int? = none }
+
+FakeSpace is Space {
+  fn take_room(edit self) -> Bool {
+    if @room == 0 { return false }
+    @room = @room.map(left => left - 1)
+    true
+  }
+}
+
+with Space = FakeSpace {}
+
+fn save(record: Str) {
+  if not Space.take_room() { fail SaveFailed { reason: "disk full" } }
+  Records.save(record)
+}
+
 // It isn't the epoch, so that counting from there would show.
 const morning = Moment.from_seconds(1_800_000_000)
 
 fn minute_of(time: Moment) -> Int { (time - morning) / 1m }
 fn ph_of(level: Level) -> Ph { cheesemake.Hundredths.units(level * 100) }
 
-fn start(lines: [Line]) -> Batch {
+fn start(lines: [Line], is_saving: Bool) -> Batch {
   BatchClock.time = morning
-  var steps = List<Step>(), actions = Actions.new()
+  var steps = List<Step>()
   for index, line in lines {
     gap = line.gap * 1m
     steps.push(Step {
       name: "{index}",
       trigger: if line.target is some(level) { :at_ph(ph_of(level), gap) } else { :after(gap) },
     })
+  }
 
+  (recipe, actions) = (Recipe.new(steps), actions_for(lines))
+  if is_saving { Batch.start_saving(recipe, actions, save) } else { Batch.start(recipe, actions) }
+}
+
+fn actions_for(lines: [Line]) -> Actions {
+  var actions = Actions.new()
+  for index, line in lines {
     actions.register("{index}", () => {
       earlier = Journal.record(index, line.takes * 1m)
       if earlier < line.failures { fail ActionFailed { reason: "jam {earlier}" } }
     })
   }
 
-  Batch.start(Recipe.new(steps), actions)
+  actions
 }
 
 fn set_probe(answer: Answer) {
@@ -214,12 +333,30 @@ fn compare(edit batch: Batch, edit model: Model, call: Call) {
     }
     :retry(offset) => {
       step = "{model.done_at.size + offset}"
-      if model.is_stuck and offset == 0 {
+      if model.is_held_up() and offset == 0 {
         batch.retry(step)
         model.retry()
       } else {
         expect batch.retry(step) fails cheesemake.NothingToRetry { step }
       }
+    }
+    :confirm(offset, minutes_ago) => {
+      step = "{model.done_at.size + offset}"
+      finished = minutes_ago.map(ago => model.clock - ago)
+      at = finished.map(minute => morning + minute * 1m)
+      if model.confirm(offset, finished) {
+        batch.confirm(step, at)
+      } else {
+        expect batch.confirm(step, at) fails
+      }
+    }
+    :set_room(room) => {
+      Space.room = room
+      model.room = room
+    }
+    :restart => if Records.saved.last() is some(record) {
+      batch = Batch.resume(record, actions_for(model.lines), save)
+      model.restart()
     }
   }
 
@@ -232,12 +369,16 @@ fn compare(edit batch: Batch, edit model: Model, call: Call) {
   expect Board.alerts == model.alerts
   expect Probe.measure.calls.size == model.measurements
   expect batch.failed_step() == if model.is_stuck { "{model.done_at.size}" } else { none }
+  expect batch.step_in_doubt() == model.in_doubt_since.map(_ => "{model.done_at.size}")
+  expect Records.saved.size == if model.is_saving { model.saved.size } else { 0 }
+  expect batch.needs_saving() == model.is_unsaved
   expect batch.is_finished() == (model.done_at.size == model.lines.size)
 }
 
 test "a batch agrees with the model" (lines: Lines, calls: List<Call>) {
   runs.keeping(() => {
-    var batch = start(lines), model = Model { lines }
+    is_saving = each(false, true)
+    var batch = start(lines, is_saving), model = Model { lines, is_saving }
 
     // Repeating the calls takes more batches through to their end.
     for call in calls + calls + calls { compare(edit batch, edit model, call) }
@@ -256,7 +397,8 @@ test "a long batch agrees with the model, to its end and after it" (seed: u64) {
       failures: rng.below(3),
     })
 
-    var batch = start(lines), model = Model { lines }
+    is_saving = each(false, true)
+    var batch = start(lines, is_saving), model = Model { lines, is_saving }
     while not batch.is_finished() {
       compare(edit batch, edit model, every_call[rng.below(every_call.size)])
     }
