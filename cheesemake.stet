@@ -97,9 +97,10 @@ pub unique type Batch {
 }
   claim @actions.size() == @schedule.steps.size
 
-  // No call changes the actions, the recipe or what's already done.
+  // No call changes the actions, where it saves, the recipe or what's already done.
   claim every method {
     identical(@actions, old @actions)
+      and identical(@saving.saver, old @saving.saver)
       and @schedule.steps == old @schedule.steps
       and @schedule.started == old @schedule.started
       and @done_count() >= (old self).done_count()
@@ -113,11 +114,12 @@ pub unique type Batch {
     }
   }
 
-  // An action that has failed runs again only for a retry, and its step stays failed until then.
-  claim every pub method except [retry] {
+  // An action that has failed or is in doubt runs again only for a retry, and its step stays so
+  // until then. The exceptions for `confirm`, here and below, are covered by its own claims.
+  claim every pub method except [retry, confirm] {
     before perform(_, _) { old @schedule.activity is :waiting }
   }
-  claim every method {
+  claim every method except [confirm] {
     perform called or @schedule.activity == old @schedule.activity
   }
 
@@ -127,14 +129,14 @@ pub unique type Batch {
   }
 
   // No action runs before the one ahead of it has succeeded.
-  claim every method {
+  claim every method except [confirm] {
     before perform(index, _) {
       index == (old self).done_count() or perform(index - 1) returned :succeeded
     }
   }
 
   // A step is done exactly when its action has succeeded, and a failure is kept and reported.
-  claim every method {
+  claim every method except [confirm] {
     every index in (old self).done_count()..@done_count() { perform(index) returned :succeeded }
   }
   claim every method {
@@ -161,8 +163,48 @@ pub unique type Batch {
   // `plan` is the last one that the board was shown.
   claim every method { is_on_board(@plan, old @plan) }
 
-  // It's up to date after each call. A retry that's refused changes nothing.
-  claim every method except [retry] { @plan == plans.of(@schedule) }
+  // It's up to date after each call. A retry or a confirmation that's refused changes nothing.
+  claim every method except [retry, confirm] { @plan == plans.of(@schedule) }
+
+  // An action is called only while the last record says that it has begun.
+  claim every method {
+    before perform(index, _) {
+      old @saving.saver is none
+        or last Saver.save(_, saved) returned _
+          and saved.activity is :running
+          and saved.completed_at.size == index
+    }
+  }
+
+  // No record loses progress, so a restart never finds a step waiting whose action was called.
+  claim every method {
+    before Saver.save(_, saved) {
+      carries_on(saved, old @schedule)
+        and every perform(index, _) returned outcome { has_reached(saved, index, outcome) }
+    }
+  }
+
+  // No record has a step done whose action hasn't succeeded.
+  claim every method except [confirm] {
+    before Saver.save(_, saved) {
+      every index in (old self).done_count()..saved.completed_at.size {
+        perform(index) returned :succeeded
+      }
+    }
+  }
+
+  // Each outcome is saved, or is still owed. Nothing else leaves the record behind.
+  claim every method {
+    @saving.saver is none
+      or @saving.is_behind
+      or any Saver.save(_, saved) returned _ { has_same_progress(saved, @schedule) }
+      or not old @saving.is_behind and has_same_progress(old @schedule, @schedule)
+  }
+
+  // A batch that has nowhere to save is never held back by a save.
+  claim every method {
+    before Saver.save(_, _) { old @saving.saver is not none }
+  }
 
 spec fn Batch.done_count(self) -> Int { @schedule.completed_at.size }
 
@@ -171,6 +213,33 @@ spec fn Batch.records(self, index: Int, outcome: Outcome) -> Bool {
     :succeeded => index < @done_count()
     :failed(reason) => index == @done_count() and @schedule.activity == :failed(reason)
   }
+}
+
+spec fn carries_on(later: Schedule, earlier: Schedule) -> Bool {
+  done = earlier.completed_at.size
+  later.steps == earlier.steps
+    and later.started == earlier.started
+    and later.completed_at.size >= done
+    and later.completed_at[..done] == earlier.completed_at
+    and (later.completed_at.size > done
+      or earlier.activity is :waiting
+      or later.activity is not :waiting)
+}
+
+spec fn has_reached(saved: Schedule, index: Int, outcome: Outcome) -> Bool {
+  match outcome {
+    :succeeded => index < saved.completed_at.size
+    :failed(reason) => index == saved.completed_at.size and saved.activity == :failed(reason)
+  }
+}
+
+spec fn has_same_progress(a: Schedule, b: Schedule) -> Bool {
+  a.completed_at == b.completed_at and a.activity == b.activity
+}
+
+// Whether a step couldn't begin, because the record that says so couldn't be saved.
+spec fn was_held_back() -> Bool {
+  any Saver.save(_, saved) failed _ { saved.activity is :running }
 }
 
 // Whether a step may fire, going by the reading alone. A reading is only for the current step.
@@ -191,9 +260,10 @@ spec fn was_shown_last(plan: Plan) -> Bool {
   last Board.show(shown) returned _ and identical(shown, plan)
 }
 
-// Whether the call read the clock, and left no timed step waiting that was due by then.
+// Whether the call read the clock, and left no timed step waiting that was due and could begin.
 spec fn Batch.has_caught_up(self) -> Bool {
-  not @schedule.should_begin(:tick) and any BatchClock.now returned time { time <= @schedule.now }
+  (not @schedule.should_begin(:tick) or was_held_back())
+    and any BatchClock.now returned time { time <= @schedule.now }
 }
 
 // The claims above cover every action, since nothing but these methods may run one, begin or end a
@@ -201,6 +271,10 @@ spec fn Batch.has_caught_up(self) -> Bool {
 claim never uses StepActions.run except [perform]
 claim never uses perform except [Batch.advance]
 claim never uses Schedule.new except [Batch.start, Batch.start_saving]
+claim never uses records.read except [Batch.resume]
+claim never uses Schedule.resume except [Batch.resume]
+claim never uses Schedule.confirm except [Batch.confirm]
+claim never uses Saver.save except [Batch.start_saving, Batch.advance]
 claim never uses Schedule.begin except [Batch.advance]
 claim never uses Schedule.end except [Batch.advance]
 claim never uses Schedule.set_time except [Batch.advance]
@@ -226,6 +300,8 @@ pub fn Batch.start(recipe: Recipe, actions: Actions) -> Batch fails BadActions
     result.plan == plans.of(result.schedule) and was_shown_last(result.plan)
   }
 
+  claim if succeeds { result.saving.saver is none }
+
   in_order = StepActions.new(recipe.steps, actions)
   schedule = Schedule.new(recipe, BatchClock.now())
   plan = plans.of(schedule)
@@ -237,6 +313,22 @@ pub fn Batch.start(recipe: Recipe, actions: Actions) -> Batch fails BadActions
 // called, after it ends and after a confirmation. It's refused if the first save fails.
 pub fn Batch.start_saving(recipe: Recipe, actions: Actions, take save: Save) -> Batch
     fails BadActions | SaveFailed uses BatchClock, Board, tasks {
+  claim perform never called
+  claim succeeds
+    == (every step in recipe.steps { actions.has(step.name) } and Saver.save never failed)
+
+  claim if succeeds {
+    any BatchClock.now returned time { identical(result.schedule, Schedule.new(recipe, time)) }
+      and last Saver.save(_, saved) returned _
+      and saved == result.schedule
+  }
+
+  claim if succeeds {
+    identical(result.actions, StepActions.new(recipe.steps, actions))
+  }
+
+  claim if succeeds { result.is_set_up(save) } else { Board.show never called }
+
   in_order = StepActions.new(recipe.steps, actions)
   schedule = Schedule.new(recipe, BatchClock.now())
   saver = Saver.new(save)
@@ -250,6 +342,25 @@ pub fn Batch.start_saving(recipe: Recipe, actions: Actions, take save: Save) -> 
 // step that has failed or is in doubt. No action runs until the next call.
 pub fn Batch.resume(record: Str, actions: Actions, take save: Save) -> Batch
     fails DamagedRecord | BadActions uses BatchClock, Board {
+  claim perform never called and Saver.save never called
+  claim before records.read(text) { text == record }
+  claim succeeds == any records.read returned saved {
+    every step in saved.steps { actions.has(step.name) }
+  }
+
+  claim if succeeds {
+    any records.read returned saved {
+      any BatchClock.now returned time { result.schedule.is_resumed(saved, time) }
+    }
+  }
+
+  claim if succeeds {
+    identical(result.actions, StepActions.new(result.schedule.steps, actions))
+  }
+
+  claim if succeeds { result.is_set_up(save) and is_reported(result.schedule) }
+  claim if fails { Board.show never called and Board.alert never called }
+
   var schedule = records.read(record)
   in_order = StepActions.new(schedule.steps, actions)
   schedule.resume(BatchClock.now())
@@ -264,6 +375,23 @@ pub fn Batch.resume(record: Str, actions: Actions, take save: Save) -> Batch
   }
 
   Batch { schedule, actions: in_order, saving: Saving { saver: Saver.new(save) }, plan }
+}
+
+// Whether it saves in the way that it was given, and has shown its plan.
+spec fn Batch.is_set_up(self, save: Save) -> Bool {
+  @saving.saver is some(saver)
+    and identical(saver, Saver.new(save))
+    and @plan == plans.of(@schedule)
+    and was_shown_last(@plan)
+}
+
+spec fn is_reported(schedule: Schedule) -> Bool {
+  name = schedule.steps.get(schedule.completed_at.size)?.name else ""
+  match schedule.activity {
+    :failed(reason) => Board.alert(:action_failed(name, reason)) called
+    :in_doubt(began) => Board.alert(:step_in_doubt(name, began, schedule.started)) called
+    :waiting | :running => Board.alert never called
+  }
 }
 
 pub fn Batch.is_finished(self) -> Bool {
@@ -287,7 +415,10 @@ pub fn Batch.tick(edit self) uses BatchClock, Board, tasks {
 // that's waiting now, since a later step needs one from after its predecessor's action.
 pub fn Batch.feed_ph(edit self, ph: Ph) uses BatchClock, Board, tasks {
   claim before perform(index, _) { (old self).ph_allows(index, ph) }
-  claim if (old @schedule).should_begin(:reading(ph)) { perform((old self).done_count()) called }
+  claim if (old @schedule).should_begin(:reading(ph)) {
+    perform((old self).done_count()) called or was_held_back()
+  }
+
   claim @has_caught_up()
 
   @advance(:reading(ph))
@@ -303,9 +434,9 @@ pub fn Batch.poll(edit self) uses BatchClock, Board, Probe, tasks {
   }
 
   claim (Probe.measure called) == ((old @schedule).step_waiting_for_ph() is not none)
-  claim every Probe.measure returned answer {
+  claim after Probe.measure returned answer {
     if answer is :ph(ph) and (old @schedule).should_begin(:reading(ph)) {
-      @done_count() > (old self).done_count() or @schedule.activity is :failed(_)
+      @done_count() > (old self).done_count() or @schedule.activity is :failed(_) or was_held_back()
     }
   }
 
@@ -346,7 +477,12 @@ NothingToRetry is Shown {
 // retrying some later one.
 pub fn Batch.retry(edit self, step: Str) fails NothingToRetry uses BatchClock, Board, tasks {
   claim succeeds == (old @schedule).should_begin(:retry(step))
-  claim if succeeds { perform((old self).done_count()) called } else { perform never called }
+  claim if succeeds {
+    perform((old self).done_count()) called or was_held_back()
+  } else {
+    perform never called
+  }
+
   claim before perform(index, _) {
     index == (old self).done_count() or (old self).ph_allows(index, none)
   }
@@ -362,6 +498,44 @@ pub fn Batch.retry(edit self, step: Str) fails NothingToRetry uses BatchClock, B
 // are then due. The next gap counts from `finished`, which is from when the step began up to now.
 pub fn Batch.confirm(edit self, step: Str, finished: Moment? = none) fails BadConfirmation
     uses BatchClock, Board, tasks {
+  spec confirmed = (old self).done_count()
+
+  claim before Schedule.confirm(_, name, at, clock) {
+    name == step and at == finished and last BatchClock.now returned time and time == clock
+  }
+
+  claim succeeds == (Schedule.confirm returned _)
+  claim if fails {
+    identical(self, old self) and perform never called and Saver.save never called
+  }
+
+  claim if succeeds {
+    old @schedule.activity is :in_doubt(_)
+      and @done_count() > confirmed
+      and any BatchClock.now returned time {
+        @schedule.completed_at[confirmed] == (finished else max(old @schedule.now, time))
+      }
+  }
+
+  // Its action isn't called. The steps after it run in order, and are done only if they succeed.
+  claim before perform(index, _) {
+    old @schedule.activity is :in_doubt(_)
+      and (old self).ph_allows(index, none)
+      and index > confirmed
+      and (index == confirmed + 1 or perform(index - 1) returned :succeeded)
+  }
+
+  claim every index in confirmed + 1..@done_count() { perform(index) returned :succeeded }
+  claim if succeeds { perform called or @schedule.activity is :waiting }
+  claim before Saver.save(_, saved) {
+    old @schedule.activity is :in_doubt(_)
+      and every index in confirmed + 1..saved.completed_at.size {
+        perform(index) returned :succeeded
+      }
+  }
+
+  claim if succeeds { @has_caught_up() and @plan == plans.of(@schedule) }
+
   @schedule.confirm(step, finished, BatchClock.now())
   @saving.note_outcome()
   @advance(:tick)
@@ -396,7 +570,7 @@ fn Batch.advance(edit self, first_cue: Cue) {
   // An action runs only when the schedule has just begun its step.
   claim before perform(index, _) { last Schedule.begin returned some(begun) and begun == index }
 
-  // An action that has failed runs only for a retry.
+  // An action that has failed or is in doubt runs only for a retry.
   claim before perform(_, _) { old @schedule.activity is :waiting or first_cue is :retry(_) }
 
   // The schedule is given the clock's times, and the cue counts only for the first step.
@@ -414,7 +588,7 @@ fn Batch.advance(edit self, first_cue: Cue) {
   }
 
   // A step that's ready is run, and the call doesn't end while a timed step is due.
-  claim if (old @schedule).should_begin(first_cue) { perform(first) called }
+  claim if (old @schedule).should_begin(first_cue) { perform(first) called or was_held_back() }
   claim @has_caught_up()
 
   // The maker sees the revised plan before each action, which may take minutes.
@@ -447,7 +621,7 @@ fn Batch.advance(edit self, first_cue: Cue) {
     // Each pass completes a step, or leaves one failed.
     decreases @schedule.steps.size
       - @schedule.completed_at.size
-      + if @schedule.should_begin(cue) or @schedule.activity is not :failed(_) { 1 } else { 0 }
+      + if @schedule.should_begin(cue) or @schedule.activity is :waiting | :running { 1 } else { 0 }
 
     @show_plan()
     outcome = perform(index, @actions)

@@ -82,8 +82,28 @@ pub fn Schedule.set_time(edit self, now: Moment) {
 
 // Carries on from a schedule that was saved. A running step was saved just as it began.
 pub fn Schedule.resume(edit self, now: Moment) {
+  claim @is_resumed(old self, now)
+
+  // A step whose action may have been called is neither done nor begun again, unless it's retried.
+  claim @completed_at == old @completed_at
+  claim if old @activity is not :waiting {
+    every cue: Cue { cue is :retry(_) or not @should_begin(cue) }
+  }
+
   if @activity is :running { @activity = :in_doubt(@now) }
   @now = max(@now, now)
+}
+
+pub spec fn Schedule.is_resumed(self, saved: Schedule, clock: Moment) -> Bool {
+  @steps == saved.steps
+    and @started == saved.started
+    and @completed_at == saved.completed_at
+    and @now == max(saved.now, clock)
+    and if saved.activity is :running {
+      @activity == :in_doubt(saved.now)
+    } else {
+      @activity == saved.activity
+    }
 }
 
 // Begins the current step if it's ready, and returns its index. The caller then has to run its
@@ -148,6 +168,16 @@ BadConfirmation is Shown {
 // Marks the step that's in doubt as done. It sets the time too, unless it's refused.
 pub fn Schedule.confirm(edit self, step: Str, finished: Moment?, clock: Moment)
     fails BadConfirmation {
+  claim succeeds == (old self).may_confirm(step, finished, clock)
+  claim if fails { identical(self, old self) }
+  claim if succeeds {
+    @steps == old @steps
+      and @started == old @started
+      and @now == max(old @now, clock)
+      and @completed_at == old @completed_at + [finished else @now]
+      and @activity is :waiting
+  }
+
   :in_doubt(began) = @activity else fail :not_in_doubt(step)
   if @steps[@completed_at.size].name != step { fail :not_in_doubt(step) }
 
@@ -159,6 +189,12 @@ pub fn Schedule.confirm(edit self, step: Str, finished: Moment?, clock: Moment)
   @now = now
   @activity = :waiting
   @completed_at.push(at)
+}
+
+pub spec fn Schedule.may_confirm(self, step: Str, finished: Moment?, clock: Moment) -> Bool {
+  @activity is :in_doubt(began)
+    and @steps.get(@completed_at.size)?.name == step
+    and if finished is some(at) { began <= at and (at <= clock or at <= @now) }
 }
 
 // The rule for beginning a step, in the recipe's terms.
