@@ -24,6 +24,10 @@ pub fn read(record: Str) -> Schedule fails DamagedRecord {
   json.decode_saved<Schedule>(body) catch problem { fail DamagedRecord { reason: "{problem}" } }
 }
 
+pub proof fn reads_back(schedule: Schedule) {
+  claim read(write(schedule)) succeeds and read(write(schedule)) == schedule
+}
+
 // A CRC-32 is only sure to notice a change within four bytes in a row. The size gives away a record
 // that was cut short, or in which a character became a wider or a narrower one.
 fn seal_of(body: Str) -> Text { "{body.size}:{crc.crc32(0, body).hex(8)}" }
