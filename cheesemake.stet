@@ -142,7 +142,7 @@ pub unique type Batch {
   claim every method {
     every perform(index, _) returned outcome { @records(index, outcome) }
   }
-  claim every method except [show_plan] {
+  claim every method except [show_plan, save_outcome] {
     after perform(index, _) returned :failed(reason) {
       Board.alert(:action_failed(@schedule.steps[index].name, reason)) called
     }
@@ -154,7 +154,7 @@ pub unique type Batch {
   }
 
   // The next gap counts from a time that was read after the action returned.
-  claim every method except [show_plan] {
+  claim every method except [show_plan, save_outcome] {
     after perform(index, _) returned :succeeded {
       any BatchClock.now returned time { time <= @schedule.completed_at[index] }
     }
@@ -164,7 +164,7 @@ pub unique type Batch {
   claim every method { is_on_board(@plan, old @plan) }
 
   // It's up to date after each call. A retry or a confirmation that's refused changes nothing.
-  claim every method except [retry, confirm] { @plan == plans.of(@schedule) }
+  claim every method except [retry, confirm, save_outcome] { @plan == plans.of(@schedule) }
 
   // An action is called only while the last record says that it has begun.
   claim every method {
@@ -602,7 +602,7 @@ fn Batch.advance(edit self, first_cue: Cue) {
 
   var cue = first_cue
   @schedule.set_time(BatchClock.now())
-  @saving.catch_up(@schedule)
+  @save_outcome()
   while @saving.allows_begin(@schedule, cue) and @schedule.begin(cue) is some(index) {
     invariant if perform called {
       cue is :tick
@@ -615,8 +615,13 @@ fn Batch.advance(edit self, first_cue: Cue) {
     invariant if perform called { old @schedule.activity is :waiting or first_cue is :retry(_) }
     invariant every perform(earlier, _) returned outcome { @records(earlier, outcome) }
 
-    // The prover can find this by itself, but only after a long search.
+    // The prover can find these by itself, but only after a long search.
     invariant is_on_board(@plan, old @plan)
+    invariant if perform called {
+      perform(first) called
+    } else {
+      @schedule.now >= old @schedule.now
+    }
 
     // Each pass completes a step, or leaves one failed.
     decreases @schedule.steps.size
@@ -632,7 +637,7 @@ fn Batch.advance(edit self, first_cue: Cue) {
     }
 
     @saving.note_outcome()
-    @saving.catch_up(@schedule)
+    @save_outcome()
     cue = :tick
   }
 
@@ -648,6 +653,13 @@ fn Batch.show_plan(edit self) {
   if plan == @plan { return }
   Board.show(plan)
   @plan = plan
+}
+
+// Saves the outcome that's owed, if there is one. A save may be slow, so the maker sees it first.
+fn Batch.save_outcome(edit self) {
+  if not @saving.is_behind { return }
+  @show_plan()
+  _ = @saving.save(@schedule)
 }
 
 fn perform(index: Size, actions: StepActions) -> Outcome {
@@ -682,10 +694,6 @@ fn Saving.allows_begin(edit self, schedule: Schedule, cue: Cue) -> Bool {
 }
 
 fn Saving.note_outcome(edit self) { @is_behind = @saver is not none }
-
-fn Saving.catch_up(edit self, schedule: Schedule) {
-  if @is_behind { _ = @save(schedule) }
-}
 
 fn Saving.save(edit self, schedule: Schedule) -> Bool {
   saver = @saver else return true

@@ -1,6 +1,6 @@
 // The maker confirms that a step in doubt was finished.
 
-import cheesemake { BadConfirmation, BatchClock, Board, Records }
+import cheesemake { BadConfirmation, Batch, BatchClock, Board, Records }
 import runs
 import ./vat { FakeMachines, Machines, die_in_action, die_in_rennet, minute, minutes, resume_at }
 import ./vat { statuses, tick_at }
@@ -97,6 +97,18 @@ test "a confirmation stands if its save fails, and a later tick saves it" {
     Records.failure = none
     tick_at(edit batch, 73)
     expect resume_at(74).plan == batch.plan
+  })
+}
+
+test "the maker sees a confirmation without waiting for its save" {
+  runs.keeping(() => {
+    die_in_rennet()
+    var batch = Batch.resume(Records.saved[1], vat.actions_except(), _ => {
+      Records.save(Board.plans.last().map(plan => "{plan.rows[0].status}") else "no plan")
+    })
+
+    batch.confirm("rennet")
+    expect Records.saved[2..] == ["done"]
   })
 }
 

@@ -124,6 +124,17 @@ test "an outcome stands if its save fails, and each later call tries again" {
   })
 }
 
+test "the maker sees an outcome without waiting for its save" {
+  runs.keeping(() => {
+    var batch = Batch.start_saving(Recipe.parse("cut: after 0s"), actions_except(), _ => {
+      Records.save(Board.plans.last().map(plan => "{plan.rows[0].status}") else "no plan")
+    })
+
+    batch.tick()
+    expect Records.saved == ["no plan", "waiting", "done"]
+  })
+}
+
 fn save_slowly(record: Str) {
   if tasks.sleep(1s) is :woke { Records.save(record) }
 }
