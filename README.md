@@ -1,6 +1,6 @@
 # cheesemake
 
-A Stet package that runs a batch of cheese from a recipe. Each step waits either for a fixed time after the step before it, or for the curd's pH to fall to a target, and then runs the action that your controller registered for it. When a target arrives early or late, the later steps move with it, and the maker sees the new plan at once.
+A Stet package that runs a batch of cheese from a recipe. Each step waits either for a fixed time after the step before it, or for the curd's pH to fall to a target, and then runs the action that your controller registered for it. When a target arrives early or late, the later steps move with it, and the maker sees the new plan at once. A batch can save its progress, and so survive a restart.
 
 Add it to your controller with `stet add PATH/TO/THIS/FOLDER creamery/cheesemake`. Below its entry in your package.stet, put `may use tasks`, which lets it see that an action was interrupted, and `may use Clock` for its real clock. For a whole make on a pretend vat, see demo/main.stet, which `stet run demo/main.stet` runs.
 
@@ -61,10 +61,15 @@ fn main() {
 | `Recipe.parse(text)`, `Recipe.new(steps)` | Loads a recipe. Each step needs a name of its own. |
 | `actions.register(step, action)` | Gives a step its action, which may use ports and wait. The step completes when the action returns, unless it was interrupted. |
 | `Batch.start(recipe, actions)` | Starts a batch. It fails if a step has no action. |
+| `Batch.start_saving(recipe, actions, save)` | The same, for a batch that gives its record to your function `save`. It also fails if the first save does. |
+| `Batch.resume(record, actions, save)` | Carries on from a record. It fails if that's damaged, or a step has no action. |
 | `batch.tick()` | Reads the clock, and runs the timed steps that are due. |
 | `batch.feed_ph(ph)` | The same, with a reading that was just taken. |
 | `batch.poll()` | The same, and reads the `Probe` itself if a step is waiting for a pH. |
 | `batch.failed_step()`, `batch.retry(step)` | Names the step whose action failed, and runs that action again. |
+| `batch.step_in_doubt()` | Names the step whose action had begun when the controller died. It can be retried or confirmed. |
+| `batch.confirm(step, finished)` | Marks that step done without running its action. Leave out the time for "now". |
+| `batch.needs_saving()` | Says whether an outcome is still to be saved, which each tick tries again. |
 | `batch.plan` | Each step's status, time and shift, as last sent to `Board.show`. |
 
 Actions run inside those calls, so give each vat's batch a task of its own. Give it its own `with`, `runs.keeping` and `Actions` too: an action uses the ports from where it was registered, so a shared one would drive the same machines for every vat.
@@ -73,9 +78,11 @@ A failed action doesn't fail the call. It goes to `Board.alert`, and the batch w
 
 ## Testing your controller
 
-`with cheesemake` gives a test a clock that it moves by hand, a probe that it sets, and a board that keeps its `plans` and `alerts`.
+`with cheesemake` gives a test a clock that it moves by hand, a probe that it sets, and a board that keeps its `plans` and `alerts`. It also gives `Records.save` for a batch to save to, which keeps each record in `Records.saved`, and fails while `Records.failure` holds a reason.
 
 ```stet
+import creamery/cheesemake { Records }
+
 test "the turn moves with an early drain" with cheesemake {
   runs.keeping(() => {
     var batch = start_batch()
@@ -85,33 +92,126 @@ test "the turn moves with an early drain" with cheesemake {
     expect batch.plan.rows[1].shift() == -30m and Board.alerts.is_empty()
   })
 }
+
+test "a step waits while the disk is full" with cheesemake {
+  runs.keeping(() => {
+    var actions = Actions.new()
+    actions.register("turn", () => {})
+    var batch = Batch.start_saving(Recipe.parse("turn: after 0s"), actions, Records.save)
+    Records.failure = "the disk is full"
+    batch.tick()
+    expect not batch.is_finished() and Records.saved.size == 1
+  })
+}
 ```
+
+## A controller that saves and resumes
+
+```stet
+import creamery/cheesemake { Actions, Alert, Batch, Plan, Recipe, SaveFailed, SteadyClock }
+import creamery/cheesemake { BatchClock, Board }
+import io
+import runs
+import tasks
+
+const recipe = """
+  rennet: after 0s
+  cut: after 3s
+  """
+
+// Give each batch a file of its own. A finished batch's record resumes as a finished batch.
+const record_file: Path = "batch-17.record"
+
+fn save(record: Str) {
+  // `io.save` replaces a file whole, and returns once it would survive a power cut. `uncanceled`
+  // lets it work however long ago the controller was told to stop.
+  tasks.uncanceled(30s, () => io.save(record_file, record)) catch problem {
+    fail SaveFailed { reason: "{problem}" }
+  }
+}
+
+fn open_batch() -> Batch {
+  var actions = Actions.new()
+  actions.register("rennet", () => Log.line("Adding the rennet."))
+  actions.register("cut", () => Log.line("Cutting the curd."))
+
+  // Only a missing record means a new batch. Starting over a damaged one would repeat its steps.
+  record = io.read_text(record_file) catch io.Error { reason: :missing, .. } {
+    return Batch.start_saving(Recipe.parse(recipe), actions, save)
+  }
+
+  Batch.resume(record, actions, save)
+}
+
+type Screen {}
+
+Screen is Board {
+  fn show(self, plan: Plan) { Console.print("{plan}\n") }
+  fn alert(self, alert: Alert) { Console.print("{alert}") }
+}
+
+fn main() {
+  with BatchClock = SteadyClock.new(), Board = Screen {} {
+    runs.keeping(() => {
+      var batch = open_batch()
+      while (not batch.is_finished() or batch.needs_saving()) and tasks.sleep(1s) is :woke {
+        batch.tick()  // And call `batch.retry(step)` or `batch.confirm(step)` when the maker asks.
+      }
+    })
+  }
+}
+```
+
+The package touches no files itself, so it's your own program that needs `may edit batch-17.record` in its limits. The record is one line of text, and includes the recipe. It's saved at the start, before each action, after it and after a confirmation. An action isn't called until the save before it has worked, and the maker gets one alert while saves are failing.
+
+If the controller died during an action, or before its end was saved, that step is `IN DOUBT` on resuming. The batch waits for the maker to look at the vat, and then to retry the step or confirm that it was finished.
+
+The package can't check these limits, so your controller has to keep to them:
+
+- **Resume only the latest record.** An older one, such as a backup, repeats the steps since.
+- **Resume it only once** at each restart, when the batch that saved it is gone. Two batches from one record would both run the remaining actions.
+- **Resume on a clock that's right.** One that's ahead cuts a gap short, and one that's behind holds the batch up. `SteadyClock` reads the computer's time just once, so wait until that has been set.
+- **`save` may return only once the record is safe.** If it fails, it has to leave the old record or the new one whole, and mustn't write it later. The package gives it no time limit, and the batch waits for it. A cancel or a deadline leaves it 5 seconds, unless it uses `tasks.uncanceled` as above.
 
 ## What's proved
 
 These hold for recipes of any length, and for any order of calls.
 
-- An action that has succeeded never runs again in that batch. One that has failed runs again only in a call of `retry` that names its step, and then once. Such a retry is never refused.
-- No action runs before the one ahead of it has succeeded.
-- A step is marked done exactly when its action has succeeded, and it stays done. A failure is sent to the board, with its step and reason.
+- An action that has succeeded never runs again in that batch. One that has failed or is in doubt runs again only in a call of `retry` that names its step, and then once. Such a retry is never refused, and runs the action unless the save before it fails.
+- No action runs before the one ahead of it has succeeded or been confirmed.
+- A step is marked done exactly when its action has succeeded, or it was in doubt and is confirmed, and it stays done. A failure is sent to the board, with its step and reason.
 - Each step gets the action that was registered under its name. `Batch.start` runs none, and is refused only if a step has no action.
-- Going by `BatchClock`, a timed step waits its whole gap. That counts from `Batch.start`, or from a time that was read after the action before it returned. Each `tick`, `feed_ph`, `poll` and accepted `retry` reads the clock, and runs the timed steps that are due.
-- Apart from a retry, a pH step runs only on a reading at or below its target, which was fed in or taken by that same call while the step was waiting. Such a reading always runs it. A reading that was cut short never does, and `poll` reads the probe only while a step is waiting for it.
+- Going by `BatchClock`, a timed step waits its whole gap. That counts from `Batch.start`, from a time that was read after the action before it returned, or from the time that was confirmed. Each `tick`, `feed_ph`, `poll`, and accepted `retry` or `confirm` reads the clock, and runs the timed steps that are due, unless the save before one fails.
+- Apart from a retry, a pH step runs only on a reading at or below its target, which was fed in or taken by that same call while the step was waiting. Such a reading runs it, unless the save before it fails. A reading that was cut short never does, and `poll` reads the probe only while a step is waiting for it.
 - In the plan, each upcoming step is exactly its recipe's gap after the one before it (up to the last time that a Moment can hold), and no unfinished step is in the past. Each step's `first_planned` is what the recipe alone gives.
-- After `Batch.start` and each of those calls, `batch.plan` is up to date, and is the last plan that the batch showed on the board. The board shows a step as running before its action is called.
+- After starting, resuming and each of those calls, `batch.plan` is up to date, and is the last plan that the batch showed on the board. The board shows a step as running before its action is called.
 - A list of steps is accepted as a recipe exactly when it isn't empty, and each step has a name of its own.
+
+And these hold for a batch that saves.
+
+- `Batch.start_saving` is refused exactly when a step has no action or the first save fails. Otherwise it has saved the new batch, and run nothing.
+- An action is called only if the last save worked, and said that this step had begun. No record goes back on a step that was done, has a step waiting whose action was called, or has one done that neither succeeded nor was confirmed.
+- After each call, a record with the batch's outcomes so far has been saved, or `needs_saving` is true.
+- A record that's unchanged reads back as exactly what was saved. Resuming from it is refused only if a step has no action.
+- Resuming runs no action and saves nothing. It keeps the recipe, the start, the done steps' times and a failure's reason, and its time isn't before the record's. A step that had begun is in doubt, and that or a failed step is reported. A refusal shows nothing.
+- A confirmation is accepted exactly when it names the step in doubt, and any time that it gives is from when that began up to now. It doesn't call that step's action, and one that's refused changes nothing.
+
+Each of those is about one call. That they add up to "nothing runs twice" over a series of restarts is tested, and depends on the limits above.
 
 ### Where the proofs stop
 
 - A claim can't name a call of a stored function. So "an action runs" means a call of `StepActions.run`, a few lines in step_actions.stet. The compiler keeps every other file from calling an action directly. That `run` calls it once, passes on its failure and fails if it was interrupted, and that nothing else in that file calls one, is only tested.
-- They assume that your actions and providers don't themselves drive a batch, read the `Probe` or call `Board.show`.
-- They take your clock, your probe and your actions at their word. An action that returns uninterrupted has succeeded, so one whose machine refuses or times out has to fail with `ActionFailed`.
-- An action that panics isn't reported to the board. The panic passes up through your call, and the batch is lost. To report it instead, have the action do its work in `tasks.isolated`, and fail with `ActionFailed` if that's stopped.
+- In the same way, "a save" means a call of `Saver.save`, in savers.stet. That it gives the record to your function, even after a cancel, and fails if that fails or is interrupted, is only tested.
+- They assume that your actions, your `save` and your providers don't themselves drive a batch, read the `Probe` or call `Board.show`.
+- They take your clock, your probe, your actions, your `save` and the maker's confirmations at their word. An action that returns uninterrupted has succeeded, so one whose machine refuses or times out has to fail with `ActionFailed`.
+- An action that panics isn't reported to the board. The panic passes up through your call, and the batch is lost, unless it was saving. Then its step is in doubt on resuming. To report it instead, have the action do its work in `tasks.isolated`, and fail with `ActionFailed` if that's stopped.
 
 ### What's only tested
 
 - Reading a recipe from text, `Row.shift`, the printed table and the messages.
-- The probe's limit of 5 seconds, the alert for a silent probe, and that no other alert is raised.
+- That a damaged record is refused. Its size and CRC-32 catch accidents, and not forgery.
+- That an outcome's save is tried at once and again at each later call, and that nothing else is saved.
+- The probe's limit of 5 seconds, the alerts for a silent probe and for failed saves, and that no other alert is raised.
 - `SteadyClock`, the fakes, and batches that run in several tasks at once.
 
-tests/model.tests compares whole batches of up to 24 steps with a plain model, through failures, every kind of probe answer and a clock that goes back. tests/interruptions.tests cancels calls and gives them deadlines, and checks that a step is done exactly when all its work was, and that only a probe that had its chance is blamed. test/importer.sh runs the examples above in a new project, and checks that a controller can't copy a batch or reach its actions.
+tests/model.tests compares whole batches of up to 24 steps with a plain model, through failures, every kind of probe answer, a clock that goes back, failed saves, restarts and confirmations. tests/crashes.tests kills a controller in its saves and actions, and checks that steps ran once, in order and with their gaps. tests/interruptions.tests cancels calls and gives them deadlines, and checks that a step is done exactly when all its work was, and that only a probe that had its chance is blamed. test/importer.sh runs the examples above in a new project, kills and restarts the one that saves, and checks that a controller can't copy a batch or reach its actions.

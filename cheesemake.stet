@@ -401,7 +401,11 @@ pub fn Batch.is_finished(self) -> Bool {
 }
 
 // Whether an outcome is still to be saved. If so, keep ticking, even once the batch has finished.
-pub fn Batch.needs_saving(self) -> Bool { @saving.is_behind }
+pub fn Batch.needs_saving(self) -> Bool {
+  claim result == @saving.is_behind
+
+  @saving.is_behind
+}
 
 // Reads the clock, and runs the timed steps that are due.
 pub fn Batch.tick(edit self) uses BatchClock, Board, tasks {

@@ -38,3 +38,26 @@ refused unmet-trait 'fn twin(batch: Batch) -> Batch { copy batch }'
 refused private-field 'fn reach(batch: Batch) { _ = batch.actions }'
 refused private-field 'fn rewrite(edit batch: Batch) { batch.plan.rows.clear() }'
 refused private-field 'fn empty(edit loaded: Recipe) { loaded.steps.clear() }'
+
+# The controller that saves is killed between its steps, and then neither repeats nor skips one.
+example 3 > src/main.stet
+rm src/main.tests
+sed 's/^limits src.main.stet$/&\n  may edit batch-17.record/' package.stet > granted
+mv granted package.stet
+stet build src/main.stet --dev -o saving
+./saving > /dev/null 2> log &
+pid=$!
+until grep -qs '"completed_at":\["' batch-17.record; do
+  kill -0 "$pid"
+  sleep 0.1
+done
+kill -9 "$pid"
+wait "$pid" || true
+timeout 60 ./saving 2>> log
+timeout 60 ./saving 2>> log
+test "$(grep -o -e Adding -e Cutting log | tr '\n' ' ')" = "Adding Cutting "
+
+# It doesn't start again over a damaged record.
+printf x >> batch-17.record
+if timeout 60 ./saving 2> log; then exit 1; fi
+grep -q "record is damaged" log
