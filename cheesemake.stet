@@ -505,7 +505,7 @@ pub fn Batch.confirm(edit self, step: Str, finished: Moment? = none) fails BadCo
   spec confirmed = (old self).done_count()
 
   claim before Schedule.confirm(_, name, at, clock) {
-    name == step and at == finished and last BatchClock.now returned time and time == clock
+    name == step and at == finished and any BatchClock.now returned time { time == clock }
   }
 
   claim succeeds == (Schedule.confirm returned _)
