@@ -1,7 +1,7 @@
 # Notes
 
 ## Open questions
-- **Should a batch that's refused at the start raise an alert too?** When the first save fails, the call fails with the reason, and the board is told nothing, as for a missing action. There's no batch to remember an alert, so a controller that kept trying would raise one each time.
+- **Should a correction be accepted when it shows that the next step came too soon?** Say rennet is done at 0:50 and cut at 1:30, and I then correct rennet to 0:58. That's within the range that a correction may have, but it leaves cut 32 of its 40 minutes, against rules 3 and 4. So it's refused, and the plan keeps a time that I know is wrong. Accepting it would take an exception to those rules, and a retry that can be made to wait.
 
 ## Rules that must always hold
 1. Nothing is done to my batch twice, wherever and however often the controller dies. A step's action runs once, and again only if it failed or is in doubt, and I ask for a retry.
@@ -10,6 +10,9 @@
 4. When a pH step finishes early or late, every later timed step keeps the gap that the recipe gives it from the step before.
 5. A step is done only if its action succeeded, or it was in doubt and I confirmed it. One whose action failed, or was cut short, is never marked done, and I'm told that it failed.
 6. The plan that I see is the current one.
+7. A correction calls no action, and a step that was done stays done.
+8. A correction that's refused changes nothing.
+9. A correction that has been saved survives a restart.
 
 ## Other rules
 - The first step's gap counts from `Batch.start`, which runs no action itself.
@@ -27,12 +30,16 @@
 - A recipe's lines may end with any of Unicode's line breaks, and any kind of space around a name or a value is ignored.
 - A second action for the same step is refused. Actions for steps that a recipe doesn't have are ignored.
 - A printed plan gives hours and minutes since the batch started, and calls a shift of under a minute "on time".
-- A batch that has somewhere to save does so at the start, before each action, after it and after a confirmation, even if the controller is stopping. Resuming, and calls that only let time pass, save nothing.
+- A batch that has somewhere to save does so at the start, before each action, after it, and after a confirmation or a correction, even if the controller is stopping. Resuming, and calls that only let time pass, save nothing.
+- If the first save fails, the batch is refused with the reason, and there's no alert.
 - If the save before an action fails, the action isn't called and its step stays as it was. A pH step then needs another reading, and a retry has to be asked for again.
-- If the save after an action or a confirmation fails, the outcome stands, and each later tick, reading or poll tries the save again, even once the batch has finished.
+- If the save after an action, a confirmation or a correction fails, the outcome stands, and each later tick, reading or poll tries the save again, even once the batch has finished.
 - Failed saves raise one alert, and no more until a save has worked. A save that's interrupted counts as failed.
 - A save that fails may still have been written. So after a restart, a step can be in doubt although its action was never called.
 - Resuming shows the plan, reports a step that has failed or is in doubt, and runs no action. Time spent down counts toward a gap.
 - Resuming is refused if the record isn't exactly the text that was saved, or if any step has no action, even one that's done.
 - A step whose action had begun, with no saved outcome, is in doubt on resuming, as after a panic in that action. Its alert says when it began, in the plan's hours and minutes.
 - A confirmed step finished at the time that I give, from when it last began up to the batch's present time, or else now. The next gap counts from then.
+- I can correct any step that's done, as often as I like, to a time from the one that the plan has for it up to the batch's present time. The next gap counts from then, and the first planned times stay. A step that's due waits for the next tick, reading or poll.
+- Once the next step has begun, a correction has to leave it its whole gap, or for a pH step, leave the two in order. That's measured to the next step's time in the plan (when it finished, or now if it has failed), or to when it began if it's in doubt.
+- A correction to the time that a step already has is accepted and saved like any other. The board gets a plan only if that has changed.
