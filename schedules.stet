@@ -197,6 +197,53 @@ pub spec fn Schedule.may_confirm(self, step: Str, finished: Moment?, clock: Mome
     and if finished is some(at) { began <= at and (at <= clock or at <= @now) }
 }
 
+pub type BadCorrection =
+  | not_done(step: Text)
+  | too_early(step: Text)
+  | too_late(step: Text)
+  | too_close(step: Text, next: Text)
+
+BadCorrection is Shown {
+  fn text(self) -> Text {
+    match self {
+      :not_done(step) => "\"{step}\" isn't a step that's done"
+      :too_early(step) => "\"{step}\" can't be corrected to earlier than the plan has it"
+      :too_late(step) => "\"{step}\" can't have finished later than now"
+      :too_close(step, next) => "\"{next}\" has begun, and would be too soon after \"{step}\""
+    }
+  }
+}
+
+// Changes when a step that's done finished. It sets the time too, unless it's refused.
+pub fn Schedule.correct(edit self, step: Str, finished: Moment, clock: Moment) fails BadCorrection {
+  index = @steps.find_where(other => other.name == step) else fail :not_done(step)
+  if index >= @completed_at.size { fail :not_done(step) }
+
+  now = max(@now, clock)
+  if finished < @completed_at[index] { fail :too_early(step) }
+  if finished > now { fail :too_late(step) }
+
+  // A step that has begun can't be put off, so it has to have had its gap from the new time too.
+  if @steps.get(index + 1) is some(next) and @fixed_time(index + 1, now) is some(at) {
+    least: Duration = if next.trigger is :after(gap) { gap } else { 0s }
+    if at - finished < least { fail :too_close(step, next.name) }
+  }
+
+  @now = now
+  @completed_at[index] = finished
+}
+
+// The time by which the current step, or one that's done, must have had its gap. A step that's
+// waiting has none, since it can wait longer.
+fn Schedule.fixed_time(self, index: Size, now: Moment) -> Moment? {
+  if index < @completed_at.size { return @completed_at[index] }
+  match @activity {
+    :waiting => none
+    :running | :failed(_) => now  // A retry runs at once.
+    :in_doubt(began) => began     // It may be confirmed as finished then.
+  }
+}
+
 // The rule for beginning a step, in the recipe's terms.
 pub spec fn Schedule.should_begin(self, cue: Cue) -> Bool {
   index = @completed_at.size

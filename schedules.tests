@@ -58,3 +58,60 @@ test "a gap that ends after the last time there is never fires" {
   var schedule = started("age: after 30000y")
   expect schedule.begin_at(minute(0) + forever, :tick) is none
 }
+
+// The rennet is done at 0:50, and the step after it has this trigger.
+fn after_rennet(next: Str) -> Schedule {
+  var schedule = started("rennet: after 50m\nnext: {next}")
+  _ = schedule.begin_at(minute(50), :tick)
+  schedule.end(:succeeded)
+  schedule
+}
+
+test "a step is corrected to a time from its own up to now, and the next gap counts from then" {
+  var schedule = after_rennet("after 40m")
+  now = minute(60)
+  expect schedule.correct("rennet", minute(50) - 1us, now) fails :too_early("rennet")
+  expect schedule.correct("rennet", now + 1us, now) fails :too_late("rennet")
+  for step in ["next", "salt", ""] {
+    expect schedule.correct(step, now, now) fails :not_done(step)
+  }
+
+  expect schedule == after_rennet("after 40m")
+
+  finished = minute(each(50, 58, 60))
+  schedule.correct("rennet", finished, now)
+  expect schedule.completed_at == [finished] and schedule.now == now
+  expect schedule.begin_at(finished + 40m - 1us, :tick) is none
+  expect schedule.begin_at(finished + 40m, :tick) == 1
+}
+
+test "a correction leaves a step that has begun its gap, or a pH step its place" {
+  (trigger, gap) = each(("after 40m", 40m), ("after 0s", 0m), ("at pH 6, expected after 1h", 0m))
+  var schedule = after_rennet(trigger)
+  expect schedule.begin_at(minute(100), :reading(6)) == 1
+  if each(true, false) { schedule.end(:succeeded) } else { schedule.resume(minute(110)) }
+
+  (latest, before) = (minute(100) - gap, copy schedule)
+  expect schedule.correct("rennet", latest + 1us, minute(200)) fails :too_close("rennet", "next")
+  expect schedule == before
+  schedule.correct("rennet", latest, minute(200))
+  expect schedule.completed_at[0] == latest and schedule.activity == before.activity
+}
+
+test "a correction leaves a failed step its gap by now, when it may be retried" {
+  var schedule = after_rennet("after 40m")
+  expect schedule.begin_at(minute(90), :tick) == 1
+  schedule.end(:failed("jammed"))
+  expect schedule.correct("rennet", minute(58), minute(98) - 1us) fails :too_close("rennet", "next")
+  schedule.correct("rennet", minute(58), minute(98))
+  expect schedule.begin(:retry("next")) == 1
+}
+
+test "a refused correction says why" {
+  expect "{BadCorrection.not_done("cut")}" == `"cut" isn't a step that's done`
+  expect "{BadCorrection.too_early("cut")}"
+    == `"cut" can't be corrected to earlier than the plan has it`
+  expect "{BadCorrection.too_late("cut")}" == `"cut" can't have finished later than now`
+  expect "{BadCorrection.too_close("cut", "stir")}"
+    == `"stir" has begun, and would be too soon after "cut"`
+}
