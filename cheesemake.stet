@@ -33,6 +33,7 @@ pub type Save = savers.Save
 pub type SaveFailed = savers.SaveFailed
 pub type DamagedRecord = records.DamagedRecord
 pub type BadConfirmation = schedules.BadConfirmation
+pub type BadCorrection = schedules.BadCorrection
 
 // The time that batches run by. It mustn't jump, since a jump forward would cut a wait short.
 pub port BatchClock {
@@ -274,7 +275,8 @@ claim never uses Schedule.new except [Batch.start, Batch.start_saving]
 claim never uses records.read except [Batch.resume]
 claim never uses Schedule.resume except [Batch.resume]
 claim never uses Schedule.confirm except [Batch.confirm]
-claim never uses Saver.save except [Batch.start_saving, Batch.advance]
+claim never uses Schedule.correct except [Batch.correct]
+claim never uses Saver.save except [Batch.start_saving, Batch.advance, Batch.correct]
 claim never uses Schedule.begin except [Batch.advance]
 claim never uses Schedule.end except [Batch.advance]
 claim never uses Schedule.set_time except [Batch.advance]
@@ -310,7 +312,8 @@ pub fn Batch.start(recipe: Recipe, actions: Actions) -> Batch fails BadActions
 }
 
 // Starts a batch that can survive a restart. It gives `save` its record now, before each action is
-// called, after it ends and after a confirmation. It's refused if the first save fails.
+// called, after it ends, and after a confirmation or a correction. It's refused if the first save
+// fails.
 pub fn Batch.start_saving(recipe: Recipe, actions: Actions, take save: Save) -> Batch
     fails BadActions | SaveFailed uses BatchClock, Board, tasks {
   claim perform never called
@@ -543,6 +546,17 @@ pub fn Batch.confirm(edit self, step: Str, finished: Moment? = none) fails BadCo
   @schedule.confirm(step, finished, BatchClock.now())
   @saving.note_outcome()
   @advance(:tick)
+}
+
+// Says when a step that's done really finished, which is from its time in the plan up to now. The
+// next gap counts from then. It's refused if the next step has begun, and would be left short of
+// its gap. No action runs until the next call.
+pub fn Batch.correct(edit self, step: Str, finished: Moment) fails BadCorrection
+    uses BatchClock, Board, tasks {
+  @schedule.correct(step, finished, BatchClock.now())
+  @show_plan()
+  @saving.note_outcome()
+  @save_outcome()
 }
 
 // The name of the step whose action failed, if there is one.

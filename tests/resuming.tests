@@ -5,11 +5,9 @@ import runs
 import sim
 import tasks
 import ./vat { FakeMachines, Machines, actions_except, die_in_action, die_in_rennet }
-import ./vat { minute, minutes, resume_at, start, start_to_rennet, statuses, tick_at }
+import ./vat { minute, minutes, resume_at, shifts, start, start_to_rennet, statuses, tick_at }
 
 with cheesemake, Machines = FakeMachines {}
-
-fn shifts(batch: Batch) -> List<Int> { batch.plan.rows.map(row => row.shift() / 1m) }
 
 test "a resumed batch keeps its times, carries on and goes on saving" {
   runs.keeping(() => {

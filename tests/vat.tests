@@ -78,3 +78,4 @@ pub fn die_in_rennet() {
 
 pub fn minutes(batch: Batch) -> List<Int> { batch.plan.rows.map(row => (row.at - minute(0)) / 1m) }
 pub fn statuses(batch: Batch) -> List<Status> { batch.plan.rows.map(row => row.status) }
+pub fn shifts(batch: Batch) -> List<Int> { batch.plan.rows.map(row => row.shift() / 1m) }
