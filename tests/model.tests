@@ -27,6 +27,7 @@ type Call =
   | poll(Answer)
   | retry(Offset)
   | confirm(Offset, minutes_ago: Offset?)
+  | correct(Offset, minutes_later: Offset)  // Than the plan has it.
   | set_room(Room?)
   | restart
 
@@ -52,6 +53,13 @@ const every_call: List<Call> = [
   :confirm(0, 1),
   :confirm(0, 3),
   :confirm(1, none),
+  :correct(-1, -1),
+  :correct(-1, 0),
+  :correct(-1, 1),
+  :correct(-1, 3),
+  :correct(-2, 1),
+  :correct(-3, 1),
+  :correct(0, 0),
   :set_room(1),
   :set_room(none),
   :restart,
@@ -95,7 +103,7 @@ fn Model.save(edit self, began: Int?) -> Bool {
   true
 }
 
-fn Model.save_outcome(edit self) { @is_unsaved = not @save(none) }
+fn Model.save_outcome(edit self) { @is_unsaved = not @save(@in_doubt_since) }
 
 fn Model.begin_call(edit self) {
   @now = max(@now, @clock)
@@ -172,6 +180,27 @@ fn Model.confirm(edit self, offset: Offset, finished: Int?) -> Bool {
   @done_at.push(finished else now)
   @save_outcome()
   @run_due_steps()
+  true
+}
+
+// Returns whether it was accepted.
+fn Model.correct(edit self, index: Int, finished: Int) -> Bool {
+  now = max(@now, @clock)
+  planned = @done_at.get(index) else return false
+  if not (planned <= finished <= now) { return false }
+
+  // Every step that has begun must still have had its gap.
+  var times = copy @done_at
+  times[index] = finished
+  if @is_held_up() { times.push(@in_doubt_since else now) }
+  for later in 1..times.size {
+    gap = if @lines[later].target is none { @lines[later].gap } else { 0 }
+    if times[later] < times[later - 1] + gap { return false }
+  }
+
+  @now = now
+  @done_at[index] = finished
+  @save_outcome()
   true
 }
 
@@ -348,6 +377,15 @@ fn compare(edit batch: Batch, edit model: Model, call: Call) {
         batch.confirm(step, at)
       } else {
         expect batch.confirm(step, at) fails
+      }
+    }
+    :correct(offset, minutes_later) => {
+      index = model.done_at.size + offset
+      finished = (model.plan().get(index) else model.clock) + minutes_later
+      if model.correct(index, finished) {
+        batch.correct("{index}", morning + finished * 1m)
+      } else {
+        expect batch.correct("{index}", morning + finished * 1m) fails
       }
     }
     :set_room(room) => {
