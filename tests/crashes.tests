@@ -11,7 +11,7 @@ with cheesemake
 const recipe = "0: at pH 6.5, expected after 1m\n1: after 2m\n2: after 0s\n3: after 1m"
 const gaps = [0m, 2m, 0m, 1m]
 
-type Event = began | succeeded | retry_asked | confirmed
+type Event = began | succeeded | retry_asked | confirmed | corrected
 data Entry { step: Text, event: Event, at: Moment }
 
 port Journal {
@@ -73,10 +73,11 @@ fn open_batch(record: Text?) -> Batch {
   Batch.start_saving(Recipe.parse(recipe), actions, save)
 }
 
-fn control(record: Text?, confirms: Bool) {
+fn control(record: Text?, confirms: Bool, corrects: Bool) {
   var batch = open_batch(record)
   while not batch.is_finished() or batch.needs_saving() {
     _ = tasks.sleep(20s)
+    if corrects { correct_a_step(edit batch) }
     batch.feed_ph(6.5)
     if confirms and batch.step_in_doubt() is some(step) {
       Journal.note(step, :confirmed)
@@ -88,28 +89,47 @@ fn control(record: Text?, confirms: Bool) {
 
     for row in batch.plan.rows {
       if row.status is :done { expect ended(Journal.entries, row.step.name) is not none }
+      if corrected(Journal.entries, row.step.name) is some(at) {
+        expect row.status is :done and row.at == at
+      }
     }
   }
 }
 
-// When the step last succeeded or was confirmed.
+// Says that the latest step to be done has only just finished, until that's known to be saved.
+fn correct_a_step(edit batch: Batch) {
+  step = batch.plan.rows.last_where(row => row.status is :done)?.step.name else return
+  if corrected(Journal.entries, step) is not none { return }
+  batch.correct(step, Clock.now()) catch :too_close(_, _) { return }
+  if not batch.needs_saving() { Journal.note(step, :corrected) }
+}
+
+fn corrected(entries: [Entry], step: Str) -> Moment? {
+  entries.last_where(entry => entry.step == step and entry.event is :corrected)?.at
+}
+
+// When the step last succeeded, or was confirmed or corrected.
 fn ended(entries: [Entry], step: Str) -> Moment? {
-  entries.last_where(entry => entry.step == step and entry.event is :succeeded | :confirmed)?.at
+  entries.last_where(
+    entry => entry.step == step and entry.event is :succeeded | :confirmed | :corrected
+  )?.at
 }
 
 test "however the controller dies, steps run once, in order and with their gaps" (
   mishaps: Mishaps,
   confirmations: u8,
+  corrections: u8,
 ) {
   sim.allow_panics(1000)
   Fate.mishaps = mishaps + mishaps
   var lives = 0
   loop {
     (record, confirms) = (Records.saved.last(), (confirmations >> (lives % 8)) % 2 == 1)
+    corrects = (corrections >> (lives % 8)) % 2 == 1
     lives += 1
     tasks.isolated(() => {
       with BatchClock = cheesemake.SteadyClock.new() {
-        runs.keeping(() => control(record, confirms))
+        runs.keeping(() => control(record, confirms, corrects))
       }
     }) catch stop {
       expect stop is tasks.StopReport(_) | SaveFailed(_)
