@@ -98,14 +98,17 @@ pub unique type Batch {
 }
   claim @actions.size() == @schedule.steps.size
 
-  // No call changes the actions, where it saves, the recipe or what's already done.
+  // No call changes the actions, where it saves, the recipe or which steps are done, and only a
+  // correction changes when they were.
   claim every method {
     identical(@actions, old @actions)
       and identical(@saving.saver, old @saving.saver)
       and @schedule.steps == old @schedule.steps
       and @schedule.started == old @schedule.started
       and @done_count() >= (old self).done_count()
-      and @schedule.completed_at[..(old self).done_count()] == old @schedule.completed_at
+  }
+  claim every method except [correct] {
+    @schedule.completed_at[..(old self).done_count()] == old @schedule.completed_at
   }
 
   // A completed step's action never runs again, and no call runs an action twice.
@@ -116,7 +119,7 @@ pub unique type Batch {
   }
 
   // An action that has failed or is in doubt runs again only for a retry, and its step stays so
-  // until then. The exceptions for `confirm`, here and below, are covered by its own claims.
+  // until then. The exceptions for `confirm` and `correct` are covered by their own claims.
   claim every pub method except [retry, confirm] {
     before perform(_, _) { old @schedule.activity is :waiting }
   }
@@ -143,7 +146,7 @@ pub unique type Batch {
   claim every method {
     every perform(index, _) returned outcome { @records(index, outcome) }
   }
-  claim every method except [show_plan, save_outcome] {
+  claim every method except [correct, show_plan, save_outcome] {
     after perform(index, _) returned :failed(reason) {
       Board.alert(:action_failed(@schedule.steps[index].name, reason)) called
     }
@@ -155,7 +158,7 @@ pub unique type Batch {
   }
 
   // The next gap counts from a time that was read after the action returned.
-  claim every method except [show_plan, save_outcome] {
+  claim every method except [correct, show_plan, save_outcome] {
     after perform(index, _) returned :succeeded {
       any BatchClock.now returned time { time <= @schedule.completed_at[index] }
     }
@@ -164,8 +167,8 @@ pub unique type Batch {
   // `plan` is the last one that the board was shown.
   claim every method { is_on_board(@plan, old @plan) }
 
-  // It's up to date after each call. A retry or a confirmation that's refused changes nothing.
-  claim every method except [retry, confirm, save_outcome] { @plan == plans.of(@schedule) }
+  // It's up to date after each call. A call that's refused changes nothing.
+  claim every method except [retry, confirm, correct, save_outcome] { @plan == plans.of(@schedule) }
 
   // An action is called only while the last record says that it has begun.
   claim every method {
@@ -178,7 +181,7 @@ pub unique type Batch {
   }
 
   // No record loses progress, so a restart never finds a step waiting whose action was called.
-  claim every method {
+  claim every method except [correct] {
     before Saver.save(_, saved) {
       carries_on(saved, old @schedule)
         and every perform(index, _) returned outcome { has_reached(saved, index, outcome) }
@@ -553,6 +556,29 @@ pub fn Batch.confirm(edit self, step: Str, finished: Moment? = none) fails BadCo
 // its gap. No action runs until the next call.
 pub fn Batch.correct(edit self, step: Str, finished: Moment) fails BadCorrection
     uses BatchClock, Board, tasks {
+  claim perform never called
+  claim any BatchClock.now returned time {
+    succeeds == (old @schedule).may_correct(step, finished, time)
+      and if succeeds { @schedule.is_corrected(old @schedule, step, finished, time) }
+  }
+
+  claim if succeeds { @plan == plans.of(@schedule) }
+  claim if fails {
+    identical(self, old self)
+      and Saver.save never called
+      and Board.show never called
+      and Board.alert never called
+  }
+
+  // A batch that saves tries once, and its record has the correction and loses nothing else.
+  claim if succeeds and old @saving.saver is not none {
+    Saver.save.calls.size == 1 and @saving.is_behind == (Saver.save failed _)
+  }
+
+  claim before Saver.save(_, saved) {
+    any BatchClock.now returned time { saved.is_corrected(old @schedule, step, finished, time) }
+  }
+
   @schedule.correct(step, finished, BatchClock.now())
   @show_plan()
   @saving.note_outcome()

@@ -216,6 +216,17 @@ BadCorrection is Shown {
 
 // Changes when a step that's done finished. It sets the time too, unless it's refused.
 pub fn Schedule.correct(edit self, step: Str, finished: Moment, clock: Moment) fails BadCorrection {
+  claim succeeds == (old self).may_correct(step, finished, clock)
+  claim if fails { identical(self, old self) }
+  claim if succeeds { @is_corrected(old self, step, finished, clock) }
+
+  // It never brings a step forward, or has one begin that couldn't have.
+  claim @completed_at.size == old @completed_at.size
+    and every index, at in old @completed_at { at <= @completed_at[index] }
+  claim every cue: Cue {
+    if @should_begin(cue) { Schedule { ..old self, now: @now }.should_begin(cue) }
+  }
+
   index = @steps.find_where(other => other.name == step) else fail :not_done(step)
   if index >= @completed_at.size { fail :not_done(step) }
 
@@ -242,6 +253,43 @@ fn Schedule.fixed_time(self, index: Size, now: Moment) -> Moment? {
     :running | :failed(_) => now  // A retry runs at once.
     :in_doubt(began) => began     // It may be confirmed as finished then.
   }
+}
+
+pub spec fn Schedule.may_correct(self, step: Str, finished: Moment, clock: Moment) -> Bool {
+  index = @steps.find_where(other => other.name == step) else return false
+  now = max(@now, clock)
+  done = @completed_at.size
+  index < done
+    and @completed_at[index] <= finished <= now
+    and if index + 1 < done {
+      has_waited(@steps[index + 1], @completed_at[index + 1] - finished)
+    } else {
+      match @activity {
+        :waiting => true
+        :running | :failed(_) => has_waited(@steps[done], now - finished)
+        :in_doubt(began) => has_waited(@steps[done], began - finished)
+      }
+    }
+}
+
+// Whether that step has the new time, and nothing else has changed but the present time.
+pub spec fn Schedule.is_corrected(
+  self,
+  earlier: Schedule,
+  step: Str,
+  finished: Moment,
+  clock: Moment,
+) -> Bool {
+  corrected = @steps.find_where(other => other.name == step) else return false
+  @steps == earlier.steps
+    and @started == earlier.started
+    and @activity == earlier.activity
+    and @now == max(earlier.now, clock)
+    and @completed_at.size == earlier.completed_at.size
+    and corrected < @completed_at.size
+    and every index, at in @completed_at {
+      at == if index == corrected { finished } else { earlier.completed_at[index] }
+    }
 }
 
 // The rule for beginning a step, in the recipe's terms.
