@@ -69,12 +69,26 @@ fn main() {
 | `batch.failed_step()`, `batch.retry(step)` | Names the step whose action failed, and runs that action again. |
 | `batch.step_in_doubt()` | Names the step whose action had begun when the controller died. It can be retried or confirmed. |
 | `batch.confirm(step, finished)` | Marks that step done without running its action. Leave out the time for "now". |
-| `batch.needs_saving()` | Says whether an outcome is still to be saved, which each tick tries again. |
+| `batch.correct(step, finished)` | Says when a step that's done really finished. It fails with `BadCorrection` if that can't be accepted. |
+| `batch.needs_saving()` | Says whether an outcome or a correction is still to be saved, which each tick tries again. |
 | `batch.plan` | Each step's status, time and shift, as last sent to `Board.show`. |
 
 Actions run inside those calls, so give each vat's batch a task of its own. Give it its own `with`, `runs.keeping` and `Actions` too: an action uses the ports from where it was registered, so a shared one would drive the same machines for every vat.
 
 A failed action doesn't fail the call. It goes to `Board.alert`, and the batch waits for a retry. An action also counts as failed if a cancel or a deadline of your task's cut one of its waits short, even though it returned. So put a time limit on a wait inside the action, and not around the call.
+
+## Correcting a step's time
+
+An action that only tells a worker what to do returns before the work is done. If the rennet went in eight minutes after the telling, call `batch.correct("rennet", batch.plan.rows[0].at + 8m)`. The next gap then counts from that time, and the maker sees the new plan at once. A correction runs no action, so a step that's due waits for the next tick, reading or poll.
+
+A step can be corrected more than once. A correction that's refused changes nothing, and gives one of these reasons:
+
+| `BadCorrection` | Why |
+|-|-|
+| `not_done` | The step isn't done, or isn't in the recipe. One that's in doubt has to be confirmed first. |
+| `too_early` | The time is before the one that the plan has for the step. So a correction can't be undone. |
+| `too_late` | The time is later than now. |
+| `too_close` | The next step has begun, and would be left short of its gap, or if it's a pH step, ahead of this one. That's measured to when it finished, to now if it has failed, or to when it began if it's in doubt. If both steps really finished later, correct the later one first. |
 
 ## Testing your controller
 
@@ -162,7 +176,7 @@ fn main() {
 }
 ```
 
-The package touches no files itself, so it's your own program that needs `may edit batch-17.record` in its limits. The record is one line of text, and includes the recipe. It's saved at the start, before each action, after it and after a confirmation. An action isn't called until the save before it has worked, and the maker gets one alert while saves are failing.
+The package touches no files itself, so it's your own program that needs `may edit batch-17.record` in its limits. The record is one line of text, and includes the recipe. It's saved at the start, before each action, after it, and after a confirmation or a correction. An action isn't called until the save before it has worked, and the maker gets one alert while saves are failing.
 
 If the controller died during an action, or before its end was saved, that step is `IN DOUBT` on resuming. The batch waits for the maker to look at the vat, and then to retry the step or confirm that it was finished.
 
@@ -181,37 +195,40 @@ These hold for recipes of any length, and for any order of calls.
 - No action runs before the one ahead of it has succeeded or been confirmed.
 - A step is marked done exactly when its action has succeeded, or it was in doubt and is confirmed, and it stays done. A failure is sent to the board, with its step and reason.
 - Each step gets the action that was registered under its name. `Batch.start` runs none, and is refused only if a step has no action.
-- Going by `BatchClock`, a timed step waits its whole gap. That counts from `Batch.start`, from a time that was read after the action before it returned, or from the time that was confirmed. Each `tick`, `feed_ph`, `poll`, and accepted `retry` or `confirm` reads the clock, and runs the timed steps that are due, unless the save before one fails.
+- Going by `BatchClock`, a timed step waits its whole gap. That counts from `Batch.start`, from a time that was read after the action before it returned, or from the time that was confirmed or corrected. For a step that had already begun when the one before it was corrected, see the next point. Each `tick`, `feed_ph`, `poll`, and accepted `retry` or `confirm` reads the clock, and runs the timed steps that are due, unless the save before one fails.
+- A correction is accepted exactly when none of `BadCorrection`'s reasons applies. It gives its step the new time, changes no other done step's time and no step's status, and calls no action. It never brings a step forward. A refused one changes, shows and saves nothing. If the next step had begun, that keeps its gap as `too_close` measures it, though its action may have been called sooner after the corrected time.
 - Apart from a retry, a pH step runs only on a reading at or below its target, which was fed in or taken by that same call while the step was waiting. Such a reading runs it, unless the save before it fails. A reading that was cut short never does, and `poll` reads the probe only while a step is waiting for it.
 - In the plan, each upcoming step is exactly its recipe's gap after the one before it (up to the last time that a Moment can hold), and no unfinished step is in the past. Each step's `first_planned` is what the recipe alone gives.
-- After starting, resuming and each of those calls, `batch.plan` is up to date, and is the last plan that the batch showed on the board. The board shows a step as running before its action is called.
+- After starting, resuming and each of those calls, including an accepted correction, `batch.plan` is up to date, and is the last plan that the batch showed on the board. The board shows a step as running before its action is called.
 - A list of steps is accepted as a recipe exactly when it isn't empty, and each step has a name of its own.
 
 And these hold for a batch that saves.
 
 - `Batch.start_saving` is refused exactly when a step has no action or the first save fails. Otherwise it has saved the new batch, and run nothing.
-- An action is called only if the last save worked, and said that this step had begun. No record goes back on a step that was done, has a step waiting whose action was called, or has one done that neither succeeded nor was confirmed.
+- An action is called only if the last save worked, and said that this step had begun. No record goes back on a step that was done (a correction may only make its time later), has a step waiting whose action was called, or has one done that neither succeeded nor was confirmed.
 - After each call, a record with the batch's outcomes so far has been saved, or `needs_saving` is true.
+- An accepted correction tries one save, of a record that has the new time. `needs_saving` is then true exactly if that failed.
 - A record that's unchanged reads back as exactly what was saved. Resuming from it is refused only if a step has no action.
 - Resuming runs no action and saves nothing. It keeps the recipe, the start, the done steps' times and a failure's reason, and its time isn't before the record's. A step that had begun is in doubt, and that or a failed step is reported. A refusal shows nothing.
 - A confirmation is accepted exactly when it names the step in doubt, and any time that it gives is from when that began up to now. It doesn't call that step's action, and one that's refused changes nothing.
 
-Each of those is about one call. That they add up to "nothing runs twice" over a series of restarts is tested, and depends on the limits above.
+Each of those is about one call. That they add up to "nothing runs twice" and "a saved correction is kept" over a series of restarts is tested, and depends on the limits above.
 
 ### Where the proofs stop
 
 - A claim can't name a call of a stored function. So "an action runs" means a call of `StepActions.run`, a few lines in step_actions.stet. The compiler keeps every other file from calling an action directly. That `run` calls it once, passes on its failure and fails if it was interrupted, and that nothing else in that file calls one, is only tested.
 - In the same way, "a save" means a call of `Saver.save`, in savers.stet. That it gives the record to your function, even after a cancel, and fails if that fails or is interrupted, is only tested.
 - They assume that your actions, your `save` and your providers don't themselves drive a batch, read the `Probe` or call `Board.show`.
-- They take your clock, your probe, your actions, your `save` and the maker's confirmations at their word. An action that returns uninterrupted has succeeded, so one whose machine refuses or times out has to fail with `ActionFailed`.
+- They take your clock, your probe, your actions, your `save` and the maker's confirmations and corrections at their word. An action that returns uninterrupted has succeeded, so one whose machine refuses or times out has to fail with `ActionFailed`.
 - An action that panics isn't reported to the board. The panic passes up through your call, and the batch is lost, unless it was saving. Then its step is in doubt on resuming. To report it instead, have the action do its work in `tasks.isolated`, and fail with `ActionFailed` if that's stopped.
 
 ### What's only tested
 
 - Reading a recipe from text, `Row.shift`, the printed table and the messages.
 - That a damaged record is refused. Its size and CRC-32 catch accidents, and not forgery.
-- That an outcome's save is tried at once and again at each later call, and that nothing else is saved.
+- Which reason a refused correction gives.
+- That an outcome's save is tried at once, that a failed one is tried again at each later tick, reading or poll, and that nothing else is saved.
 - The probe's limit of 5 seconds, the alerts for a silent probe and for failed saves, and that no other alert is raised.
 - `SteadyClock`, the fakes, and batches that run in several tasks at once.
 
-tests/model.tests compares whole batches of up to 24 steps with a plain model, through failures, every kind of probe answer, a clock that goes back, failed saves, restarts and confirmations. tests/crashes.tests kills a controller in its saves and actions, and checks that steps ran once, in order and with their gaps. tests/interruptions.tests cancels calls and gives them deadlines, and checks that a step is done exactly when all its work was, and that only a probe that had its chance is blamed. test/importer.sh runs the examples above in a new project, kills and restarts the one that saves, and checks that a controller can't copy a batch or reach its actions.
+tests/model.tests compares whole batches of up to 24 steps with a plain model, through failures, every kind of probe answer, a clock that goes back, failed saves, restarts, confirmations and corrections. tests/crashes.tests kills a controller in its saves and actions, and checks that steps ran once, in order and with their gaps, and that a saved correction was kept. tests/interruptions.tests cancels calls and gives them deadlines, and checks that a step is done exactly when all its work was, and that only a probe that had its chance is blamed. test/importer.sh runs the examples above in a new project, kills and restarts the one that saves, and checks that a controller can't copy a batch or reach its actions.
