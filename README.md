@@ -189,36 +189,43 @@ The package can't check these limits, so your controller has to keep to them:
 
 ## What's proved
 
-These hold for recipes of any length, and for any order of calls.
+These hold for recipes of any length, and for any order of calls. "Now" is the latest time that the batch has read from `BatchClock`. Where a rule says that an action runs, a batch that saves still holds it back if the save before it fails.
 
-- An action that has succeeded never runs again in that batch. One that has failed or is in doubt runs again only in a call of `retry` that names its step, and then once. Such a retry is never refused, and runs the action unless the save before it fails.
+- An action that has succeeded never runs again in that batch. One that has failed or is in doubt runs again only in a call of `retry` that names its step. Such a retry is never refused, and runs the action once.
 - No action runs before the one ahead of it has succeeded or been confirmed.
 - A step is marked done exactly when its action has succeeded, or it was in doubt and is confirmed, and it stays done. A failure is sent to the board, with its step and reason.
 - Each step gets the action that was registered under its name. `Batch.start` runs none, and is refused only if a step has no action.
-- Going by `BatchClock`, a timed step waits its whole gap. That counts from `Batch.start`, from a time that was read after the action before it returned, or from the time that was confirmed or corrected. For a step that had already begun when the one before it was corrected, see the next point. Each `tick`, `feed_ph`, `poll`, and accepted `retry` or `confirm` reads the clock, and runs the timed steps that are due, unless the save before one fails.
-- A correction is accepted exactly when none of `BadCorrection`'s reasons applies. It gives its step the new time, changes no other done step's time and no step's status, and calls no action. It never brings a step forward. A refused one changes, shows and saves nothing. If the next step had begun, that keeps its gap as `too_close` measures it, though its action may have been called sooner after the corrected time.
-- Apart from a retry, a pH step runs only on a reading at or below its target, which was fed in or taken by that same call while the step was waiting. Such a reading runs it, unless the save before it fails. A reading that was cut short never does, and `poll` reads the probe only while a step is waiting for it.
-- In the plan, each upcoming step is exactly its recipe's gap after the one before it (up to the last time that a Moment can hold), and no unfinished step is in the past. Each step's `first_planned` is what the recipe alone gives.
-- After starting, resuming and each of those calls, including an accepted correction, `batch.plan` is up to date, and is the last plan that the batch showed on the board. The board shows a step as running before its action is called.
+- A timed step waits its whole gap before it begins. That counts from when the action before it returned, or from the time that the maker has confirmed or corrected by then. The first gap counts from the start.
+- Each `tick`, `feed_ph`, `poll`, and accepted `retry` or `confirm` reads the clock, and runs the timed steps that are due.
+- Apart from a retry, a pH step runs exactly when a reading at or below its target is fed in or polled while the step is waiting. A reading that was cut short doesn't count, and `poll` reads the probe only while a step is waiting for it.
+- A correction is accepted exactly when none of `BadCorrection`'s reasons applies. A refused one changes, shows and saves nothing.
+- An accepted correction gives its step the new time. It calls no action, brings no step forward, and changes no step's status and no other done step's time.
+- If the next step has already begun, a correction leaves it its whole gap, measured as for `too_close` above. That doesn't show that its action was called late enough: a cut that ran from 1:30 to 1:40 counts as 1:40.
+- In the plan, each upcoming step is exactly its recipe's gap after the one before it (up to the last time that a Moment can hold), and no unfinished step is before now. Each step's `first_planned` is what the recipe alone gives.
+- After starting, resuming and each of those calls that isn't refused, `batch.plan` is up to date, and is the last plan that the batch showed on the board. The board shows a step as running before its action is called.
 - A list of steps is accepted as a recipe exactly when it isn't empty, and each step has a name of its own.
 
 And these hold for a batch that saves.
 
 - `Batch.start_saving` is refused exactly when a step has no action or the first save fails. Otherwise it has saved the new batch, and run nothing.
-- An action is called only if the last save worked, and said that this step had begun. No record goes back on a step that was done (a correction may only make its time later), has a step waiting whose action was called, or has one done that neither succeeded nor was confirmed.
+- An action is called only if the last save worked, and said that this step had begun.
+- No record goes back on a step that was done, though a correction may make its time later. None has a step waiting whose action was called, or has one done that neither succeeded nor was confirmed.
 - After each call, a record with the batch's outcomes so far has been saved, or `needs_saving` is true.
 - An accepted correction tries one save, of a record that has the new time. `needs_saving` is then true exactly if that failed.
-- A record that's unchanged reads back as exactly what was saved. Resuming from it is refused only if a step has no action.
-- Resuming runs no action and saves nothing. It keeps the recipe, the start, the done steps' times and a failure's reason, and its time isn't before the record's. A step that had begun is in doubt, and that or a failed step is reported. A refusal shows nothing.
-- A confirmation is accepted exactly when it names the step in doubt, and any time that it gives is from when that began up to now. It doesn't call that step's action, and one that's refused changes nothing.
+- A record that's unchanged reads back as exactly what was saved. Resuming from it is refused if a step has no action. That it's accepted otherwise is only tested.
+- Resuming runs no action and saves nothing. It keeps the recipe, the start, the done steps' times and a failure's reason, and its time isn't before the record's. If it's refused, it shows nothing.
+- A step that the record has as running is in doubt on resuming. The board is told of a step that's in doubt or has failed.
+- A confirmation is accepted only if it names the step in doubt, and any time that it gives is from when that began up to now. That every such confirmation is accepted is only tested.
+- An accepted confirmation marks its step done at that time, or else now, without calling its action. A refused one changes nothing.
 
 Each of those is about one call. That they add up to "nothing runs twice" and "a saved correction is kept" over a series of restarts is tested, and depends on the limits above.
 
 ### Where the proofs stop
 
-- A claim can't name a call of a stored function. So "an action runs" means a call of `StepActions.run`, a few lines in step_actions.stet. The compiler keeps every other file from calling an action directly. That `run` calls it once, passes on its failure and fails if it was interrupted, and that nothing else in that file calls one, is only tested.
+- A claim can't name a call of a stored function. So "an action runs" means a call of `StepActions.run`, a few lines in step_actions.stet. The compiler keeps every other file from calling an action directly. That `run` calls the right action once, passes on its failure and fails if it was interrupted, and that nothing else in that file calls one, is only tested.
 - In the same way, "a save" means a call of `Saver.save`, in savers.stet. That it gives the record to your function, even after a cancel, and fails if that fails or is interrupted, is only tested.
-- They assume that your actions, your `save` and your providers don't themselves drive a batch, read the `Probe` or call `Board.show`.
+- There's a known bug in both: a wait that's cut short inside `as_cleanup` isn't noticed, so the action or the save counts as having succeeded. REVIEWS.md has the details.
+- The proofs assume that your actions, your `save` and your providers don't themselves drive a batch, read the `Probe` or call `Board.show`.
 - They take your clock, your probe, your actions, your `save` and the maker's confirmations and corrections at their word. An action that returns uninterrupted has succeeded, so one whose machine refuses or times out has to fail with `ActionFailed`.
 - An action that panics isn't reported to the board. The panic passes up through your call, and the batch is lost, unless it was saving. Then its step is in doubt on resuming. To report it instead, have the action do its work in `tasks.isolated`, and fail with `ActionFailed` if that's stopped.
 
