@@ -279,6 +279,50 @@ test "a probe has 5 seconds to answer" {
   }
 }
 
+// A driver that waits as cleanup work, and is left with 0 if that's cut short.
+type HungProbe {}
+
+HungProbe is Probe {
+  fn measure(self) -> Probe.measure {
+    :ph(if as_cleanup(() => tasks.sleep(20s)) is :woke { 6.6 } else { 0 })
+  }
+}
+
+test "a reading that's cut short as cleanup work fires nothing" with Probe = HungProbe {} {
+  runs.keeping(() => {
+    var batch = start("drain: at pH 6.2, expected after 1h")
+    batch.poll()
+    expect Machines.operated == [] and statuses(batch.plan) == [:waiting]
+    expect Board.alerts == [:probe_silent("drain")]
+  })
+}
+
+// A driver that holds off its time limit.
+type StubbornProbe { takes: Duration }
+
+StubbornProbe is Probe {
+  fn measure(self) -> Probe.measure {
+    _ = tasks.uncanceled(forever, () => tasks.sleep(@takes))
+    :ph(6.1)
+  }
+}
+
+test "a probe that holds off its time limit still has only 5 seconds" {
+  takes = each(4s, 7s, 60s)
+  with Probe = StubbornProbe { takes } {
+    runs.keeping(() => {
+      var batch = start("drain: at pH 6.2, expected after 1h")
+      batch.poll()
+      if takes < 5s {
+        expect Machines.operated == ["drain"] and Board.alerts == []
+      } else {
+        expect Machines.operated == [] and statuses(batch.plan) == [:waiting]
+        expect Board.alerts == [:probe_silent("drain")]
+      }
+    })
+  }
+}
+
 test "a canceled reading isn't blamed on the probe, and still updates the plan" {
   runs.keeping(() => {
     var batch = start("drain: at pH 6.2, expected after 1h")
