@@ -10,14 +10,35 @@ with cheesemake
 // There are few values, so that an interruption often comes just as a wait ends.
 type Seconds = Int where 0 <= it <= 4
 
-// What ends a call's waits early. A deadline of 0 has passed before the call begins.
-type Interruption = undisturbed | cancel(Seconds) | deadline(Seconds)
+// What ends a call's waits early. A deadline of 0 has passed before the call begins. With
+// `cleaning_up`, the call is itself cleanup work, and begins that long after a cancel.
+type Interruption = undisturbed | cancel(Seconds) | deadline(Seconds) | cleaning_up(Seconds)
 
 fn interrupt(interruption: Interruption, call: fn()) {
   match interruption {
     :undisturbed => call()
     :cancel(seconds) => tasks.cancel_when(call, () => { _ = tasks.sleep(seconds * 1s) })
     :deadline(seconds) => tasks.limit_waits(seconds * 1s, call)
+    :cleaning_up(seconds) => tasks.cancel_when(
+      () => as_cleanup(() => {
+        _ = tasks.sleep(seconds * 1s)
+        call()
+      }),
+      () => {},
+    )
+  }
+}
+
+// How a driver or an action waits.
+type Manner = plainly | as_cleanup | as_cleanup_in_task | held_off
+
+// Returns whether the wait lasted the whole time.
+fn waits(manner: Manner, time: Duration) -> Bool {
+  match manner {
+    :plainly => sleeps(time)
+    :as_cleanup => as_cleanup(() => sleeps(time))
+    :as_cleanup_in_task => tasks.all(() => true, () => as_cleanup(() => sleeps(time))).1
+    :held_off => tasks.uncanceled(1h, () => sleeps(time))
   }
 }
 
@@ -131,12 +152,12 @@ test "a step is done exactly when all its work was" (lines: Lines, calls: List<I
 }
 
 // A probe that takes a while, and may say anything if its wait is interrupted.
-type SlowProbe { takes: Duration, has_reading: Bool, if_interrupted: Excuse }
+type SlowProbe { manner: Manner, takes: Duration, has_reading: Bool, if_interrupted: Excuse }
 type Excuse = canceled | no_reading | reading
 
 SlowProbe is Probe {
   fn measure(self) -> Probe.measure {
-    if sleeps(@takes) {
+    if waits(@manner, @takes) {
       return if @has_reading { :ph(6.0) } else { :no_reading }
     }
 
@@ -148,24 +169,37 @@ SlowProbe is Probe {
   }
 }
 
-test "a probe is blamed exactly when it had its chance and gave no reading" (
+// How long a reading may take and still count, if its driver waits in this manner.
+fn time_allowed(manner: Manner, interruption: Interruption) -> Duration {
+  match (manner, interruption) {
+    (_, :deadline(0)) => 0s  // The probe isn't asked.
+    (:plainly, :cancel(seconds) | :deadline(seconds)) => seconds * 1s
+    (_, :cleaning_up(seconds)) => 5s - seconds * 1s
+    else => 5s
+  }
+}
+
+test "a reading counts only if it's whole and in time, and only a fair chance earns blame" (
   interruption: Interruption,
   has_reading: Bool,
   if_interrupted: Excuse,
 ) {
   sim.set_max_delay(0ms)
-  takes = each(500ms, 2500ms, 4500ms, 5500ms, forever)
-  (allowed, had_its_chance) = match interruption {
-    :undisturbed => (5s, true)
-    :cancel(seconds) => (seconds * 1s, takes < seconds * 1s)
-    :deadline(seconds) => (seconds * 1s, seconds > 0)
+  manner = each(Manner.all)
+  takes = each(500ms, 2500ms, 4500ms, 5500ms, 60s, forever)
+  is_in_time = takes < time_allowed(manner, interruption)
+  had_its_chance = match interruption {
+    :undisturbed | :cleaning_up(_) => true  // Cleanup work has a deadline, and sees no cancel.
+    :cancel(_) => is_in_time
+    :deadline(seconds) => seconds > 0
   }
 
-  with Probe = SlowProbe { takes, has_reading, if_interrupted } {
+  with Probe = SlowProbe { manner, takes, has_reading, if_interrupted } {
     runs.keeping(() => {
       var batch = start([Line { is_ph_step: true, job: [] }])
       interrupt(interruption, () => batch.poll())
-      gave_reading = has_reading and takes < allowed
+      gave_reading = has_reading and is_in_time
+      expect Journal.runs.size == if gave_reading { 1 } else { 0 }
       expect batch.is_finished() == gave_reading
       expect Board.alerts
         == if had_its_chance and not gave_reading { [:probe_silent("0")] } else { [] }
