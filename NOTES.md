@@ -13,6 +13,7 @@
 7. A correction calls no action, and a step that was done stays done.
 8. A correction that's refused changes nothing.
 9. A correction that has been saved survives a restart.
+10. A reading that took over 5 seconds, or was cut short, fires no step, however the probe's driver waits.
 
 ## Other rules
 - The first step's gap counts from `Batch.start`, which runs no action itself.
@@ -24,7 +25,7 @@
 - A call that has been canceled still starts the steps that are due. An action counts as interrupted once a wait of its own is cut short, or it's told of the cancel by asking. One that finishes inside `tasks.uncanceled` is done.
 - A failed step can't be skipped or confirmed. If it was done by hand, its action has to return on a retry.
 - A probe that gives no reading within 5 seconds is reported once for each outage and step. `feed_ph` still works, for a reading taken by hand.
-- A reading that's interrupted fires nothing. The probe is reported as silent, unless the controller's task was canceled, or its deadline had passed before the probe was asked.
+- After a reading that's late or cut short, the probe is reported as silent, unless the controller's task was canceled, or its deadline had passed before the probe was asked.
 - If the clock goes back, the batch's time stands still until the clock has caught up. So it does if a batch is resumed on a clock that's behind its record.
 - A recipe needs at least one step. A pH is from 0 to 14, with at most two decimal places, and a gap needs its unit (unless it's 0) and can't be negative.
 - A recipe's lines may end with any of Unicode's line breaks, and any kind of space around a name or a value is ignored.

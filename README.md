@@ -2,7 +2,7 @@
 
 A Stet package that runs a batch of cheese from a recipe. Each step waits either for a fixed time after the step before it, or for the curd's pH to fall to a target, and then runs the action that your controller registered for it. When a target arrives early or late, the later steps move with it, and the maker sees the new plan at once. A batch can save its progress, and so survive a restart.
 
-Add it to your controller with `stet add PATH/TO/THIS/FOLDER creamery/cheesemake`. Below its entry in your package.stet, put `may use tasks`, which lets it see that an action was interrupted, and `may use Clock` for its real clock. For a whole make on a pretend vat, see demo/main.stet, which `stet run demo/main.stet` runs.
+Add it to your controller with `stet add PATH/TO/THIS/FOLDER creamery/cheesemake`. Below its entry in your package.stet, put `may use tasks`, which lets it see that an action was interrupted, and `may use Clock`, for its real clock and to time the probe. For a whole make on a pretend vat, see demo/main.stet, which `stet run demo/main.stet` runs.
 
 ## A controller
 
@@ -76,6 +76,8 @@ fn main() {
 Actions run inside those calls, so give each vat's batch a task of its own. Give it its own `with`, `runs.keeping` and `Actions` too: an action uses the ports from where it was registered, so a shared one would drive the same machines for every vat.
 
 A failed action doesn't fail the call. It goes to `Board.alert`, and the batch waits for a retry. An action also counts as failed if a cancel or a deadline of your task's cut one of its waits short, even though it returned. So put a time limit on a wait inside the action, and not around the call.
+
+A polled reading that took over 5 seconds, or was cut short, fires nothing, and the board is told that the probe is silent. That holds even if the driver waits inside `as_cleanup` or `tasks.uncanceled`, though the poll then lasts as long as the driver does. A driver that gives up sooner, by a time limit of its own, has to answer `:no_reading`.
 
 ## Correcting a step's time
 
@@ -197,7 +199,7 @@ These hold for recipes of any length, and for any order of calls. "Now" is the l
 - Each step gets the action that was registered under its name. `Batch.start` runs none, and is refused only if a step has no action.
 - A timed step waits its whole gap before it begins. That counts from when the action before it returned, or from the time that the maker has confirmed or corrected by then. The first gap counts from the start.
 - Each `tick`, `feed_ph`, `poll`, and accepted `retry` or `confirm` reads the clock, and runs the timed steps that are due.
-- Apart from a retry, a pH step runs exactly when a reading at or below its target is fed in or polled while the step is waiting. A reading that was cut short doesn't count, and `poll` reads the probe only while a step is waiting for it.
+- Apart from a retry, a pH step runs exactly when a reading at or below its target is fed in or polled while the step is waiting. `poll` reads the probe only while a step is waiting for it, and doesn't count a reading that it finds was late or cut short. Finding that out is only tested.
 - A correction is accepted exactly when none of `BadCorrection`'s reasons applies. A refused one changes, shows and saves nothing.
 - An accepted correction gives its step the new time. It calls no action, brings no step forward, and changes no step's status and no other done step's time.
 - If the next step has already begun, a correction leaves it its whole gap, measured as for `too_close` above. That doesn't show that its action was called late enough: a cut that ran from 1:30 to 1:40 counts as 1:40.
@@ -238,4 +240,4 @@ Each of those is about one call. That they add up to "nothing runs twice" and "a
 - The probe's limit of 5 seconds, the alerts for a silent probe and for failed saves, and that no other alert is raised.
 - `SteadyClock`, the fakes, and batches that run in several tasks at once.
 
-tests/model.tests compares whole batches of up to 24 steps with a plain model, through failures, every kind of probe answer, a clock that goes back, failed saves, restarts, confirmations and corrections. tests/crashes.tests kills a controller in its saves and actions, and checks that steps ran once, in order and with their gaps, and that a saved correction was kept. tests/interruptions.tests cancels calls and gives them deadlines, and checks that a step is done exactly when all its work was, and that only a probe that had its chance is blamed. test/importer.sh runs the examples above in a new project, kills and restarts the one that saves, and checks that a controller can't copy a batch or reach its actions.
+tests/model.tests compares whole batches of up to 24 steps with a plain model, through failures, every kind of probe answer, a clock that goes back, failed saves, restarts, confirmations and corrections. tests/crashes.tests kills a controller in its saves and actions, and checks that steps ran once, in order and with their gaps, and that a saved correction was kept. tests/interruptions.tests cancels calls and gives them deadlines, and checks that a step is done exactly when all its work was, that a reading counts only if it was whole and in time, and that only a probe that had its chance is blamed. test/importer.sh runs the examples above in a new project, kills and restarts the one that saves, and checks that a controller can't copy a batch or reach its actions.

@@ -5,6 +5,7 @@ pub module
 must only panic explicitly
 
 import tasks
+import ./cleanups
 import ./plans
 import ./recipes
 import ./records
@@ -52,10 +53,12 @@ pub SteadyClock is BatchClock {
   fn now(self) -> Moment uses Clock { @wall + (Clock.monotonic() - @monotonic) }
 }
 
+const probe_limit = 5s
+
 // The pH probe in a batch's vat. One that's unplugged or out of the curd must say :no_reading,
 // since a made-up low number would fire a step.
 pub port Probe {
-  measure() within 5s -> ph(Ph) | no_reading
+  measure() within probe_limit -> ph(Ph) | no_reading
 }
 
 // What the maker watches. Its operations can't wait, so that a display can't hold up a step.
@@ -436,15 +439,15 @@ pub fn Batch.feed_ph(edit self, ph: Ph) uses BatchClock, Board, tasks {
 
 // Feeds in the probe's reading if a step is waiting for one, and otherwise ticks. A controller can
 // call just this, every second or so.
-pub fn Batch.poll(edit self) uses BatchClock, Board, Probe, tasks {
+pub fn Batch.poll(edit self) uses BatchClock, Board, Clock, Probe, tasks {
   // A pH step fires only on a whole reading that this call took, and such a reading isn't missed.
   claim before perform(index, _) {
     (old self).ph_allows(index, none)
-      or last Probe.measure returned :ph(ph) and (old self).ph_allows(index, ph)
+      or last read_probe returned :ph(ph) and (old self).ph_allows(index, ph)
   }
 
   claim (Probe.measure called) == ((old @schedule).step_waiting_for_ph() is not none)
-  claim after Probe.measure returned answer {
+  claim after read_probe returned answer {
     if answer is :ph(ph) and (old @schedule).should_begin(:reading(ph)) {
       @done_count() > (old self).done_count() or @schedule.activity is :failed(_) or was_held_back()
     }
@@ -455,7 +458,7 @@ pub fn Batch.poll(edit self) uses BatchClock, Board, Probe, tasks {
   // A probe that hangs mustn't delay a timed step.
   step = @schedule.step_waiting_for_ph() else return @tick()
 
-  match Probe.measure() {
+  match read_probe() {
     :ph(ph) => {
       @silence_reported_for = none
       @feed_ph(ph)
@@ -468,6 +471,26 @@ pub fn Batch.poll(edit self) uses BatchClock, Board, Probe, tasks {
       @silence_reported_for = step
       @tick()
     }
+  }
+}
+
+// A driver can outlast its limit, or be cut short as cleanup work, and still seem to have answered.
+fn read_probe() -> Probe.measure {
+  // A reading is the probe's own, and is dropped only if it was late or may have been cut short.
+  claim if result is :ph(ph) { last Probe.measure returned :ph(ph) }
+  claim last Probe.measure returned answer and result == answer
+    or cleanups.are_out_of_time returned true
+    or any Clock.monotonic returned start {
+      any Clock.monotonic returned end { end - start > 5s }
+    }
+
+  asked = Clock.monotonic()
+  answer = Probe.measure()
+  if Clock.monotonic() - asked <= probe_limit and not cleanups.are_out_of_time() { return answer }
+  match answer {
+    :ph(ph) => :cut_short(:ph(ph))
+    :no_reading => :cut_short(:no_reading)
+    :cut_short(_) | :timed_out | :canceled | :malformed => answer
   }
 }
 
