@@ -15,6 +15,14 @@ type Seconds = Int where 0 <= it <= 4
 type Interruption = undisturbed | cancel(Seconds) | deadline(Seconds) | cleaning_up(Seconds)
 
 fn interrupt(interruption: Interruption, call: fn()) {
+  Journal.set_cleanup_end(
+    Clock.monotonic() + match interruption {
+      :undisturbed => forever
+      :cancel(seconds) | :deadline(seconds) => seconds * 1s + 5s
+      :cleaning_up(_) => 5s
+    }
+  )
+
   match interruption {
     :undisturbed => call()
     :cancel(seconds) => tasks.cancel_when(call, () => { _ = tasks.sleep(seconds * 1s) })
@@ -42,8 +50,9 @@ fn waits(manner: Manner, time: Duration) -> Bool {
   }
 }
 
-// Ways for an action to spend a second. Only `:checked` fails when it's interrupted.
-type Work = sleep | checked | machine | two_tasks | own_timeout
+// Ways for an action to spend a second, or to wait longer. Only `:checked` fails when it's
+// interrupted.
+type Work = sleep | checked | machine | two_tasks | own_timeout | long(Manner, Seconds)
 type Job = List<Work> where it.size <= 3
 
 data Line { is_ph_step: Bool, job: Job }
@@ -76,32 +85,45 @@ fn work(kind: Work) -> Bool {
       _ = tasks.limit_waits(100ms, () => sleeps(forever))
       sleeps(900ms)
     }
+    :long(manner, seconds) => waits(manner, 1s + seconds * 2s)
   }
 }
 
-data Run { step: Int, is_whole: Bool }
+// What the maker should be told of a run.
+type Verdict = done | failed | in_doubt
+
+data Run { step: Int, is_whole: Bool, verdict: Verdict }
 
 port Journal {
   record(run: Run)
+
+  // When the present call's cleanup work runs out of time.
+  cleanup_end() -> MonotonicTime?
+  set_cleanup_end(end: MonotonicTime)
 }
 
-shared type FakeJournal { runs: List<Run> = [] }
+shared type FakeJournal { runs: List<Run> = [], end: MonotonicTime? = none }
 
 FakeJournal is Journal {
+  fn cleanup_end(self) -> MonotonicTime? { @end }
+  fn set_cleanup_end(edit self, end: MonotonicTime) { @end = end }
   fn record(edit self, run: Run) { @runs.push(run) }
 }
 
 with Journal = FakeJournal {}
 
 fn act(step: Int, job: Job) {
-  var is_whole = true, has_noticed = false
+  var is_whole = true, has_noticed = false, is_plainly_cut = false
   for kind in job {
     if work(kind) { continue }
     is_whole = false
     if kind is :checked { has_noticed = true }
+    if kind is not :long(:as_cleanup | :as_cleanup_in_task, _) { is_plainly_cut = true }
   }
 
-  Journal.record(Run { step, is_whole })
+  is_late = Journal.cleanup_end() is some(end) and Clock.monotonic() >= end
+  verdict: Verdict = if is_plainly_cut { :failed } else if is_late { :in_doubt } else { :done }
+  Journal.record(Run { step, is_whole, verdict })
   if has_noticed { fail ActionFailed { reason: "cut off" } }
 }
 
@@ -117,24 +139,37 @@ fn start(lines: [Line]) -> Batch {
 }
 
 fn carry_on(edit batch: Batch) {
-  step = batch.failed_step() else return batch.poll()
-  batch.retry(step) catch _ { panic("the failed step can be retried") }
+  step = (batch.failed_step() else batch.step_in_doubt()) else return batch.poll()
+  batch.retry(step) catch _ { panic("the step can be retried") }
 }
 
 // Judges the batch by the work that was really done.
 fn check(batch: Batch) {
+  for index, row in batch.plan.rows {
+    if row.status is :done {
+      expect Journal.runs.any(run => run.step == index and run.is_whole)
+    }
+  }
+
   var finished = 0
   for run in Journal.runs {
     expect run.step == finished
-    if run.is_whole { finished += 1 }
+    if run.verdict is :done { finished += 1 }
   }
 
   expect batch.plan.rows.count(row => row.status is :done) == finished
-  expect Board.alerts.count(alert => alert is :action_failed(_, _)) == Journal.runs.size - finished
-  expect (batch.failed_step() is not none) == (Journal.runs.last()?.is_whole == false)
+  expect Board.alerts.count(alert => alert is :action_failed(_, _))
+    == Journal.runs.count(run => run.verdict is :failed)
+  expect Board.alerts.count(alert => alert is :step_in_doubt(_, _, _))
+    == Journal.runs.count(run => run.verdict is :in_doubt)
+  expect (batch.failed_step() is not none) == (Journal.runs.last()?.verdict == :failed)
+  expect (batch.step_in_doubt() is not none) == (Journal.runs.last()?.verdict == :in_doubt)
 }
 
-test "a step is done exactly when all its work was" (lines: Lines, calls: List<Interruption>) {
+test "a step is done exactly when all its work is known to be" (
+  lines: Lines,
+  calls: List<Interruption>,
+) {
   sim.set_max_delay(0ms)
   Probe.ph = 6.0
   runs.keeping(() => {
@@ -145,9 +180,22 @@ test "a step is done exactly when all its work was" (lines: Lines, calls: List<I
     }
 
     // Once it's left in peace, the batch gets to its end.
-    for _ in lines { carry_on(edit batch) }
+    for _ in lines { interrupt(:undisturbed, () => carry_on(edit batch)) }
     check(batch)
     expect batch.is_finished()
+  })
+}
+
+// Generated jobs seldom outlast the time for cleanup work, so this tries each that can.
+test "a long wait is judged in the same way, however it's interrupted" {
+  sim.set_max_delay(0ms)
+  seconds = each(0..=4)
+  interruption = each(Interruption.cancel(seconds), :deadline(seconds), :cleaning_up(seconds))
+  long = Line { is_ph_step: false, job: [:long(each(Manner.all), each(0..=4))] }
+  runs.keeping(() => {
+    var batch = start([long, Line { is_ph_step: false, job: [] }])
+    interrupt(interruption, () => batch.tick())
+    check(batch)
   })
 }
 
