@@ -8,7 +8,7 @@
 2. No step's action runs before the step ahead of it has completed, even across restarts.
 3. No step fires early, even across restarts. A timed step waits its whole gap, and a pH step waits for its target.
 4. When a pH step finishes early or late, every later timed step keeps the gap that the recipe gives it from the step before.
-5. A step is done only if its action succeeded, or it was in doubt and I confirmed it. One whose action failed, or was cut short, is never marked done, and I'm told that it failed.
+5. A step is done only if its action succeeded, or it was in doubt and I confirmed it. One whose action was cut short is never done unless I confirm it, and one that has failed can't be confirmed. Either way, I'm told.
 6. The plan that I see is the current one.
 7. A correction calls no action, and a step that was done stays done.
 8. A correction that's refused changes nothing.
@@ -22,7 +22,7 @@
 - One reading at or below a target is enough. Filtering a noisy probe is the controller's job.
 - A reading counts only for the step that's waiting when it's fed in, so one reading never fires two pH steps.
 - A retry runs at once, and needs no new reading. Retrying any step but the one that failed or is in doubt is refused.
-- A call that has been canceled still starts the steps that are due. An action counts as interrupted once a wait of its own is cut short, or it's told of the cancel by asking. One that finishes inside `tasks.uncanceled` is done.
+- A call that has been canceled still starts the steps that are due. An action counts as interrupted once a wait of its own is cut short, or it's told of the cancel by asking. One that returns uninterrupted is done, unless that's 5 seconds or more after the cancel. Then it's in doubt, even if it never waited.
 - A failed step can't be skipped or confirmed. If it was done by hand, its action has to return on a retry.
 - A probe that gives no reading within 5 seconds is reported once for each outage and step. `feed_ph` still works, for a reading taken by hand.
 - After a reading that's late or cut short, the probe is reported as silent, unless the controller's task was canceled, or its deadline had passed before the probe was asked.
@@ -35,7 +35,7 @@
 - If the first save fails, the batch is refused with the reason, and there's no alert.
 - If the save before an action fails, the action isn't called and its step stays as it was. A pH step then needs another reading, and a retry has to be asked for again.
 - If the save after an action, a confirmation or a correction fails, the outcome stands, and each later tick, reading or poll tries the save again, even once the batch has finished.
-- Failed saves raise one alert, and no more until a save has worked. A save that's interrupted counts as failed.
+- Failed saves raise one alert, and no more until a save has worked. A save that's interrupted counts as failed, unless that was inside `as_cleanup`.
 - A save that fails may still have been written. So after a restart, a step can be in doubt although its action was never called.
 - Resuming shows the plan, reports a step that has failed or is in doubt, and runs no action. Time spent down counts toward a gap.
 - Resuming is refused if the record isn't exactly the text that was saved, or if any step has no action, even one that's done.

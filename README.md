@@ -49,7 +49,7 @@ fn main() {
     runs.keeping(() => {
       var batch = start_batch()
       while not batch.is_finished() and tasks.sleep(1s) is :woke {
-        batch.poll()  // And call `batch.retry(step)` when the maker asks for it.
+        batch.poll()  // And call `batch.retry(step)` or `batch.confirm(step)` when the maker asks.
       }
     })
   }
@@ -59,7 +59,7 @@ fn main() {
 | Call | What it does |
 |-|-|
 | `Recipe.parse(text)`, `Recipe.new(steps)` | Loads a recipe. Each step needs a name of its own. |
-| `actions.register(step, action)` | Gives a step its action, which may use ports and wait. The step completes when the action returns, unless it was interrupted. |
+| `actions.register(step, action)` | Gives a step its action, which may use ports and wait. The step completes when the action returns, unless it was interrupted or is in doubt. |
 | `Batch.start(recipe, actions)` | Starts a batch. It fails if a step has no action. |
 | `Batch.start_saving(recipe, actions, save)` | The same, for a batch that gives its record to your function `save`. It also fails if the first save does. |
 | `Batch.resume(record, actions, save)` | Carries on from a record. It fails if that's damaged, or a step has no action. |
@@ -67,7 +67,7 @@ fn main() {
 | `batch.feed_ph(ph)` | The same, with a reading that was just taken. |
 | `batch.poll()` | The same, and reads the `Probe` itself if a step is waiting for a pH. |
 | `batch.failed_step()`, `batch.retry(step)` | Names the step whose action failed, and runs that action again. |
-| `batch.step_in_doubt()` | Names the step whose action had begun when the controller died. It can be retried or confirmed. |
+| `batch.step_in_doubt()` | Names the step whose action may or may not have finished. It can be retried or confirmed. |
 | `batch.confirm(step, finished)` | Marks that step done without running its action. Leave out the time for "now". |
 | `batch.correct(step, finished)` | Says when a step that's done really finished. It fails with `BadCorrection` if that can't be accepted. |
 | `batch.needs_saving()` | Says whether an outcome or a correction is still to be saved, which each tick tries again. |
@@ -76,6 +76,8 @@ fn main() {
 Actions run inside those calls, so give each vat's batch a task of its own. Give it its own `with`, `runs.keeping` and `Actions` too: an action uses the ports from where it was registered, so a shared one would drive the same machines for every vat.
 
 A failed action doesn't fail the call. It goes to `Board.alert`, and the batch waits for a retry. An action also counts as failed if a cancel or a deadline of your task's cut one of its waits short, even though it returned. So put a time limit on a wait inside the action, and not around the call.
+
+Work inside `as_cleanup` goes on for 5 seconds after a cancel or a deadline, and the package can't see whether it was then cut short. So **an action that returns 5 seconds or more after a cancel or a deadline leaves its step in doubt,** unless it counts as failed. That includes one that finished inside `tasks.uncanceled`, and one that began that late. The board gets an alert, and the batch waits for the maker to retry or confirm the step, whether or not it saves.
 
 A polled reading that took over 5 seconds, or was cut short, fires nothing, and the board is told that the probe is silent. That holds even if the driver waits inside `as_cleanup` or `tasks.uncanceled`, though the poll then lasts as long as the driver does. A driver that gives up sooner, by a time limit of its own, has to answer `:no_reading`.
 
@@ -187,7 +189,7 @@ The package can't check these limits, so your controller has to keep to them:
 - **Resume only the latest record.** An older one, such as a backup, repeats the steps since.
 - **Resume it only once** at each restart, when the batch that saved it is gone. Two batches from one record would both run the remaining actions.
 - **Resume on a clock that's right.** One that's ahead cuts a gap short, and one that's behind holds the batch up. `SteadyClock` reads the computer's time just once, so wait until that has been set.
-- **`save` may return only once the record is safe.** If it fails, it has to leave the old record or the new one whole, and mustn't write it later. The package gives it no time limit, and the batch waits for it. A cancel or a deadline leaves it 5 seconds, unless it uses `tasks.uncanceled` as above.
+- **`save` may return only once the record is safe.** If it fails, it has to leave the old record or the new one whole, and mustn't write it later. The package gives it no time limit, and the batch waits for it. A cancel or a deadline leaves it 5 seconds, unless it uses `tasks.uncanceled` as above. If a wait of its own inside `as_cleanup` is cut short, it has to fail, since one that returns is taken at its word.
 
 ## What's proved
 
@@ -195,7 +197,7 @@ These hold for recipes of any length, and for any order of calls. "Now" is the l
 
 - An action that has succeeded never runs again in that batch. One that has failed or is in doubt runs again only in a call of `retry` that names its step. Such a retry is never refused, and runs the action once.
 - No action runs before the one ahead of it has succeeded or been confirmed.
-- A step is marked done exactly when its action has succeeded, or it was in doubt and is confirmed, and it stays done. A failure is sent to the board, with its step and reason.
+- A step is marked done exactly when its action has succeeded, or it was in doubt and is confirmed, and it stays done. A failure is sent to the board, with its step and reason, and so is a step that its action leaves in doubt.
 - Each step gets the action that was registered under its name. `Batch.start` runs none, and is refused only if a step has no action.
 - A timed step waits its whole gap before it begins. That counts from when the action before it returned, or from the time that the maker has confirmed or corrected by then. The first gap counts from the start.
 - Each `tick`, `feed_ph`, `poll`, and accepted `retry` or `confirm` reads the clock, and runs the timed steps that are due.
@@ -224,11 +226,10 @@ Each of those is about one call. That they add up to "nothing runs twice" and "a
 
 ### Where the proofs stop
 
-- A claim can't name a call of a stored function. So "an action runs" means a call of `StepActions.run`, a few lines in step_actions.stet. The compiler keeps every other file from calling an action directly. That `run` calls the right action once, passes on its failure and fails if it was interrupted, and that nothing else in that file calls one, is only tested.
-- In the same way, "a save" means a call of `Saver.save`, in savers.stet. That it gives the record to your function, even after a cancel, and fails if that fails or is interrupted, is only tested.
-- There's a known bug in both: a wait that's cut short inside `as_cleanup` isn't noticed, so the action or the save counts as having succeeded. REVIEWS.md has the details.
+- A claim can't name a call of a stored function. So "an action runs" means a call of `StepActions.run`, a few lines in step_actions.stet. The compiler keeps every other file from calling an action directly. That `run` calls the right action once, passes on its failure, fails if it was interrupted and reports a doubt if it ended too long after a cancel, and that nothing else in that file calls one, is only tested.
+- In the same way, "a save" means a call of `Saver.save`, in savers.stet. That it gives the record to your function, even after a cancel, and fails if that fails or is interrupted outside `as_cleanup`, is only tested.
 - The proofs assume that your actions, your `save` and your providers don't themselves drive a batch, read the `Probe` or call `Board.show`.
-- They take your clock, your probe, your actions, your `save` and the maker's confirmations and corrections at their word. An action that returns uninterrupted has succeeded, so one whose machine refuses or times out has to fail with `ActionFailed`.
+- They take your clock, your probe, your actions, your `save` and the maker's confirmations and corrections at their word. An action that returns uninterrupted and isn't in doubt has succeeded, so one whose machine refuses, or outlasts the action's own time limit, has to fail with `ActionFailed`.
 - An action that panics isn't reported to the board. The panic passes up through your call, and the batch is lost, unless it was saving. Then its step is in doubt on resuming. To report it instead, have the action do its work in `tasks.isolated`, and fail with `ActionFailed` if that's stopped.
 
 ### What's only tested
@@ -240,4 +241,4 @@ Each of those is about one call. That they add up to "nothing runs twice" and "a
 - The probe's limit of 5 seconds, the alerts for a silent probe and for failed saves, and that no other alert is raised.
 - `SteadyClock`, the fakes, and batches that run in several tasks at once.
 
-tests/model.tests compares whole batches of up to 24 steps with a plain model, through failures, every kind of probe answer, a clock that goes back, failed saves, restarts, confirmations and corrections. tests/crashes.tests kills a controller in its saves and actions, and checks that steps ran once, in order and with their gaps, and that a saved correction was kept. tests/interruptions.tests cancels calls and gives them deadlines, and checks that a step is done exactly when all its work was, that a reading counts only if it was whole and in time, and that only a probe that had its chance is blamed. test/importer.sh runs the examples above in a new project, kills and restarts the one that saves, and checks that a controller can't copy a batch or reach its actions.
+tests/model.tests compares whole batches of up to 24 steps with a plain model, through failures, every kind of probe answer, a clock that goes back, failed saves, restarts, confirmations and corrections. tests/crashes.tests kills a controller in its saves and actions, and checks that steps ran once, in order and with their gaps, and that a saved correction was kept. tests/interruptions.tests cancels calls and gives them deadlines, and checks that a step is done exactly when all its work is known to be, that a reading counts only if it was whole and in time, and that only a probe that had its chance is blamed. test/importer.sh runs the examples above in a new project, kills and restarts the one that saves, and checks that a controller can't copy a batch or reach its actions.

@@ -142,7 +142,8 @@ pub unique type Batch {
     }
   }
 
-  // A step is done exactly when its action has succeeded, and a failure is kept and reported.
+  // A step is done exactly when its action has succeeded, and any other outcome is kept and
+  // reported.
   claim every method except [confirm] {
     every index in (old self).done_count()..@done_count() { perform(index) returned :succeeded }
   }
@@ -152,6 +153,11 @@ pub unique type Batch {
   claim every method except [correct, show_plan, save_outcome] {
     after perform(index, _) returned :failed(reason) {
       Board.alert(:action_failed(@schedule.steps[index].name, reason)) called
+    }
+  }
+  claim every method except [correct, show_plan, save_outcome] {
+    after perform(index, _) returned :in_doubt(began) {
+      Board.alert(:step_in_doubt(@schedule.steps[index].name, began, @schedule.started)) called
     }
   }
 
@@ -219,6 +225,7 @@ spec fn Batch.records(self, index: Int, outcome: Outcome) -> Bool {
   match outcome {
     :succeeded => index < @done_count()
     :failed(reason) => index == @done_count() and @schedule.activity == :failed(reason)
+    :in_doubt(began) => index == @done_count() and @schedule.activity == :in_doubt(began)
   }
 }
 
@@ -237,6 +244,7 @@ spec fn has_reached(saved: Schedule, index: Int, outcome: Outcome) -> Bool {
   match outcome {
     :succeeded => index < saved.completed_at.size
     :failed(reason) => index == saved.completed_at.size and saved.activity == :failed(reason)
+    :in_doubt(began) => index == saved.completed_at.size and saved.activity == :in_doubt(began)
   }
 }
 
@@ -375,15 +383,18 @@ pub fn Batch.resume(record: Str, actions: Actions, take save: Save) -> Batch
   schedule.resume(BatchClock.now())
   plan = plans.of(schedule)
   Board.show(plan)
-  if schedule.steps.get(schedule.completed_at.size) is some(step) {
-    match schedule.activity {
-      :failed(reason) => Board.alert(:action_failed(step.name, reason))
-      :in_doubt(began) => Board.alert(:step_in_doubt(step.name, began, schedule.started))
-      :waiting | :running => {}
-    }
-  }
-
+  report(schedule)
   Batch { schedule, actions: in_order, saving: Saving { saver: Saver.new(save) }, plan }
+}
+
+// Tells the maker if the current step has failed or is in doubt.
+fn report(schedule: Schedule) {
+  step = schedule.steps.get(schedule.completed_at.size) else return
+  match schedule.activity {
+    :failed(reason) => Board.alert(:action_failed(step.name, reason))
+    :in_doubt(began) => Board.alert(:step_in_doubt(step.name, began, schedule.started))
+    :waiting | :running => {}
+  }
 }
 
 // Whether it saves in the way that it was given, and has shown its plan.
@@ -449,7 +460,9 @@ pub fn Batch.poll(edit self) uses BatchClock, Board, Clock, Probe, tasks {
   claim (Probe.measure called) == ((old @schedule).step_waiting_for_ph() is not none)
   claim after read_probe returned answer {
     if answer is :ph(ph) and (old @schedule).should_begin(:reading(ph)) {
-      @done_count() > (old self).done_count() or @schedule.activity is :failed(_) or was_held_back()
+      @done_count() > (old self).done_count()
+        or @schedule.activity is :failed(_) | :in_doubt(_)
+        or was_held_back()
     }
   }
 
@@ -618,7 +631,7 @@ pub fn Batch.failed_step(self) -> Text? {
   @schedule.steps[@schedule.completed_at.size].name
 }
 
-// The name of the step whose action had begun when the controller died, if there is one.
+// The name of the step whose action may or may not have finished, if there is one.
 pub fn Batch.step_in_doubt(self) -> Text? {
   claim every name: Text {
     (result == name)
@@ -690,19 +703,16 @@ fn Batch.advance(edit self, first_cue: Cue) {
       @schedule.now >= old @schedule.now
     }
 
-    // Each pass completes a step, or leaves one failed.
+    // Each pass completes a step, or leaves one failed or in doubt.
     decreases @schedule.steps.size
       - @schedule.completed_at.size
       + if @schedule.should_begin(cue) or @schedule.activity is :waiting | :running { 1 } else { 0 }
 
     @show_plan()
-    outcome = perform(index, @actions)
+    outcome = perform(index, @actions, @schedule.now)
     @schedule.set_time(BatchClock.now())
     @schedule.end(outcome)
-    if outcome is :failed(reason) {
-      Board.alert(:action_failed(@schedule.steps[index].name, reason))
-    }
-
+    report(@schedule)
     @saving.note_outcome()
     @save_outcome()
     cue = :tick
@@ -729,19 +739,23 @@ fn Batch.save_outcome(edit self) {
   _ = @saving.save(@schedule)
 }
 
-fn perform(index: Size, actions: StepActions) -> Outcome {
+fn perform(index: Size, actions: StepActions, began: Moment) -> Outcome {
   require index < actions.size()
 
   // It runs that step's action once, and says truly how it ended.
   claim StepActions.run.calls.size == 1
   claim before StepActions.run(_, step) { step == index }
   claim match result {
-    :succeeded => StepActions.run returned _
+    :succeeded => StepActions.run returned :finished
+    :in_doubt(since) => StepActions.run returned :maybe_cut_short and since == began
     :failed(reason) => any StepActions.run failed failure { failure.reason == reason }
   }
 
-  actions.run(index) catch failure { return :failed(failure.reason) }
-  :succeeded
+  work = actions.run(index) catch failure { return :failed(failure.reason) }
+  match work {
+    :finished => :succeeded
+    :maybe_cut_short => :in_doubt(began)
+  }
 }
 
 // Keeps a batch's record up to date. With no saver, it does nothing.

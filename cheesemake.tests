@@ -197,10 +197,10 @@ test "an action that's interrupted isn't done, and the next one doesn't run" {
   })
 }
 
-test "an action that holds off a cancel until it has finished is done" {
+test "an action that holds off a cancel, and finishes within 5 seconds of it, is done" {
   runs.keeping(() => {
     var actions = Actions.new()
-    actions.register("cut", () => { _ = tasks.uncanceled(1m, () => tasks.sleep(30s)) })
+    actions.register("cut", () => { _ = tasks.uncanceled(1m, () => tasks.sleep(5900ms)) })
     var batch = Batch.start(Recipe.parse("cut: after 0s"), actions)
     tasks.cancel_when(() => batch.tick(), () => { _ = tasks.sleep(1s) })
     expect batch.is_finished() and Board.alerts == []

@@ -3,7 +3,7 @@
 import json { Json }
 import ./recipes { Ph, Recipe, Step }
 
-// What the first unfinished step is doing. It's in doubt if the controller died while it ran.
+// What the first unfinished step is doing. It's in doubt if its action may not have finished.
 pub type Activity = waiting | running | failed(reason: Text) | in_doubt(began: Moment)
 
 // What prompted the controller's call.
@@ -133,15 +133,21 @@ pub fn Schedule.is_ready(self, cue: Cue) -> Bool {
   }
 }
 
-pub type Outcome = succeeded | failed(reason: Text)
+pub type Outcome = succeeded | failed(reason: Text) | in_doubt(began: Moment)
 
 // Records how the running step's action ended.
 pub fn Schedule.end(edit self, outcome: Outcome) {
   require @activity is :running
+  proved require if outcome is :in_doubt(began) {
+    began <= @now
+      and has_waited(@steps[@completed_at.size], began - (@completed_at.last() else @started))
+  }
+
   claim @steps == old @steps and @started == old @started and @now == old @now
   claim match outcome {
     :succeeded => @completed_at == old @completed_at + [@now] and @activity is :waiting
     :failed(reason) => @completed_at == old @completed_at and @activity == :failed(reason)
+    :in_doubt(began) => @completed_at == old @completed_at and @activity == :in_doubt(began)
   }
 
   match outcome {
@@ -150,6 +156,7 @@ pub fn Schedule.end(edit self, outcome: Outcome) {
       @completed_at.push(@now)
     }
     :failed(reason) => @activity = :failed(reason)
+    :in_doubt(began) => @activity = :in_doubt(began)
   }
 }
 

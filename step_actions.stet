@@ -3,6 +3,7 @@
 // here may call one, and no proof would notice if it did.
 
 import tasks
+import ./cleanups
 import ./recipes { Step }
 
 // Does a step's work. The step is complete when its action returns without having been interrupted.
@@ -73,13 +74,17 @@ pub fn StepActions.new(steps: [Step], actions: Actions) -> StepActions fails Bad
 
 pub fn StepActions.size(self) -> Size { @in_order.size }
 
-// The proofs stop here. They take a call of this to be one run of the action, which succeeds only
-// if the work was done. So keep it to that one call.
-pub fn StepActions.run(self, index: Size) fails ActionFailed {
+pub type Work = finished | maybe_cut_short
+
+// The proofs stop here. They take a call of this to be one run of the action, which is `:finished`
+// only if the work was done. So keep it to that one call.
+pub fn StepActions.run(self, index: Size) -> Work fails ActionFailed {
   require index < @size()
 
   // A cancel or a deadline only ends the action's waits early, so it may return with work undone.
   if tasks.within(forever, () => @in_order[index]()) is :cut_short(_) {
     fail ActionFailed { reason: "it was interrupted" }
   }
+
+  if cleanups.are_out_of_time() { :maybe_cut_short } else { :finished }
 }

@@ -17,7 +17,7 @@ test "run calls an action once, and ends as it did" (reason: Text?) {
     if reason is some(why) {
       expect in_order.run(0) fails ActionFailed { reason: why }
     } else {
-      expect in_order.run(0) succeeds
+      expect in_order.run(0) == :finished
     }
 
     expect Cutter.cut.calls.size == 1

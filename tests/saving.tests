@@ -169,9 +169,11 @@ test "long after a stop, a save has to hold off the cancel too, or it counts as 
     })
 
     tick_and_stop(edit batch)
-    expect batch.is_finished() and batch.needs_saving() == not holds_off
+    expect batch.step_in_doubt() == "cut" and batch.needs_saving() == not holds_off
     expect Records.saved.size == if holds_off { 3 } else { 2 }
-    expect Board.alerts == if holds_off { [] } else { [:save_failed("it was interrupted")] }
+    expect Board.alerts[0] is :step_in_doubt("cut", _, _)
+    expect Board.alerts[1..].list()
+      == if holds_off { [] } else { [:save_failed("it was interrupted")] }
   })
 }
 
