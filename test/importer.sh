@@ -61,3 +61,13 @@ test "$(grep -o -e Adding -e Cutting log | tr '\n' ' ')" = "Adding Cutting "
 printf x >> batch-17.record
 if timeout 60 ./saving 2> log; then exit 1; fi
 grep -q "record is damaged" log
+
+# With its record on a disk that's gone, it doesn't repeat the batch.
+rm batch-17.record
+mkdir disk
+ln -s disk/batch-17.record batch-17.record
+status=0
+timeout 60 ./saving 2> log || status=$?
+cat log
+test "$status" = 1
+test -z "$(grep -e Adding -e Cutting log)"
