@@ -45,7 +45,7 @@ rm src/main.tests
 sed 's/^limits src.main.stet$/&\n  may edit batch-17.record/' package.stet > granted
 mv granted package.stet
 stet build src/main.stet --dev -o saving
-./saving > /dev/null 2> log &
+./saving start > /dev/null 2> log &
 pid=$!
 until grep -qs '"completed_at":\["' batch-17.record; do
   kill -0 "$pid"
@@ -57,17 +57,55 @@ timeout 60 ./saving 2>> log
 timeout 60 ./saving 2>> log
 test "$(grep -o -e Adding -e Cutting log | tr '\n' ' ')" = "Adding Cutting "
 
-# It doesn't start again over a damaged record.
-printf x >> batch-17.record
-if timeout 60 ./saving 2> log; then exit 1; fi
-grep -q "record is damaged" log
+saving=$PWD/saving
+finished=$PWD/batch-17.record
 
-# With its record on a disk that's gone, it doesn't repeat the batch.
-rm batch-17.record
-mkdir disk
-ln -s disk/batch-17.record batch-17.record
-status=0
-timeout 60 ./saving 2> log || status=$?
-cat log
-test "$status" = 1
-test -z "$(grep -e Adding -e Cutting log)"
+# Leaves the record in the state $1, in a new folder.
+prepare() {
+  cd "$(mktemp -d "$scratch/vat.XXXXXX")"
+  case $1 in
+    absent) ;;
+    finished) cp "$finished" . ;;
+    damaged) { cat "$finished"; printf x; } > batch-17.record ;;
+    empty) : > batch-17.record ;;
+    folder) mkdir batch-17.record ;;
+    on-disk) mkdir disk; cp "$finished" disk; ln -s disk/batch-17.record . ;;
+    disk-empty) mkdir disk; ln -s disk/batch-17.record . ;;
+    disk-gone) ln -s disk/batch-17.record . ;;
+  esac
+}
+
+snapshot() { find . | sort; find . -type f -exec cksum {} +; }
+
+# It makes a batch only if it's told to, and has no record. Otherwise it runs and writes nothing.
+for state in absent finished damaged empty folder on-disk disk-empty disk-gone; do
+  for command in "" start strat "start again"; do
+    echo "The record is $state, and the command is \"$command\"."
+    prepare "$state"
+    before=$(snapshot)
+    status=0
+    timeout 60 "$saving" $command > "$scratch/out" 2> "$scratch/log" || status=$?
+    ran=$(grep -o -e Adding -e Cutting "$scratch/log" | tr '\n' ' ')
+
+    case $state,$command in
+      absent,start | disk-empty,start)
+        test "$status $ran" = "0 Adding Cutting "
+        test -s batch-17.record
+        continue ;;
+      finished, | on-disk,)
+        test "$status" = 0
+        grep -q "cut .* done" "$scratch/out" ;;
+      *)
+        test "$status" = 1
+        test -s "$scratch/log" ;;
+    esac
+
+    test -z "$ran"
+    test "$(snapshot)" = "$before"
+    case $state,$command in
+      damaged, | empty,) grep -q "record is damaged" "$scratch/log" ;;
+      absent, | disk-empty, | disk-gone,) grep -q "batch-17.record" "$scratch/log" ;;
+      finished,start | on-disk,start | damaged,start) grep -q "already" "$scratch/log" ;;
+    esac
+  done
+done
