@@ -125,6 +125,8 @@ test "a step waits while the disk is full" with cheesemake {
 
 ## A controller that saves and resumes
 
+Run this with the argument `start` to begin a batch, which it refuses if the record is already there. With no argument it resumes, and stops with the reason if it can't find the record. So have whatever restarts it run it with no argument.
+
 ```stet
 import creamery/cheesemake { Actions, Alert, Batch, Plan, Recipe, SaveFailed, SteadyClock }
 import creamery/cheesemake { BatchClock, Board }
@@ -148,17 +150,32 @@ fn save(record: Str) {
   }
 }
 
+type Refusal = bad_arguments | already_started
+
+Refusal is Shown {
+  fn text(self) -> LogLine {
+    match self {
+      :bad_arguments => "give the argument start to begin a batch, or none to resume it"
+      :already_started => "this batch has already been started, since {record_file} exists"
+    }
+  }
+}
+
 fn open_batch() -> Batch {
   var actions = Actions.new()
   actions.register("rennet", () => Log.line("Adding the rennet."))
   actions.register("cut", () => Log.line("Cutting the curd."))
 
-  // Only a missing record means a new batch. Starting over a damaged one would repeat its steps.
-  record = io.read_text(record_file) catch io.Error { reason: :missing, .. } {
-    return Batch.start_saving(Recipe.parse(recipe), actions, save)
+  // A missing record never means a new batch. Its disk may not be mounted, or this may be the wrong
+  // folder, and starting over would repeat its steps.
+  match Env.args() {
+    [] => Batch.resume(io.read_text(record_file), actions, save)
+    [command] if command == "start" => {
+      if io.stat(record_file) is not none { fail Refusal.already_started }
+      Batch.start_saving(Recipe.parse(recipe), actions, save)
+    }
+    else => fail Refusal.bad_arguments
   }
-
-  Batch.resume(record, actions, save)
 }
 
 type Screen {}
@@ -186,6 +203,7 @@ If the controller died during an action, or before its end was saved, that step 
 
 The package can't check these limits, so your controller has to keep to them:
 
+- **Start a batch only when the maker says to,** and never because its record can't be found.
 - **Resume only the latest record.** An older one, such as a backup, repeats the steps since.
 - **Resume it only once** at each restart, when the batch that saved it is gone. Two batches from one record would both run the remaining actions.
 - **Resume on a clock that's right.** One that's ahead cuts a gap short, and one that's behind holds the batch up. `SteadyClock` reads the computer's time just once, so wait until that has been set.
@@ -241,4 +259,4 @@ Each of those is about one call. That they add up to "nothing runs twice" and "a
 - The probe's limit of 5 seconds, the alerts for a silent probe and for failed saves, and that no other alert is raised.
 - `SteadyClock`, the fakes, and batches that run in several tasks at once.
 
-tests/model.tests compares whole batches of up to 24 steps with a plain model, through failures, every kind of probe answer, a clock that goes back, failed saves, restarts, confirmations and corrections. tests/crashes.tests kills a controller in its saves and actions, and checks that steps ran once, in order and with their gaps, and that a saved correction was kept. tests/interruptions.tests cancels calls and gives them deadlines, and checks that a step is done exactly when all its work is known to be, that a reading counts only if it was whole and in time, and that only a probe that had its chance is blamed. test/importer.sh runs the examples above in a new project, kills and restarts the one that saves, and checks that a controller can't copy a batch or reach its actions.
+tests/model.tests compares whole batches of up to 24 steps with a plain model, through failures, every kind of probe answer, a clock that goes back, failed saves, restarts, confirmations and corrections. tests/crashes.tests kills a controller in its saves and actions, and checks that steps ran once, in order and with their gaps, and that a saved correction was kept. tests/interruptions.tests cancels calls and gives them deadlines, and checks that a step is done exactly when all its work is known to be, that a reading counts only if it was whole and in time, and that only a probe that had its chance is blamed. test/importer.sh runs the examples above in a new project, kills and restarts the one that saves, runs it with a record that's missing, damaged or already there, and checks that a controller can't copy a batch or reach its actions.
