@@ -1,0 +1,42 @@
+// Restarts on a clock that's wrong, or on a computer that has slept.
+
+import cheesemake { Batch, BatchClock, Board, Recipe, Records }
+import runs
+import ./vat { FakeMachines, Machines, actions_except, minute, tick_at }
+
+with cheesemake, Machines = FakeMachines {}
+
+const recipe = "rennet: at pH 6.5, expected after 1h\ncut: after 40m"
+
+fn start() -> Batch {
+  Batch.start_saving(Recipe.parse(recipe), actions_except(), Records.save)
+}
+
+fn resume() -> Batch {
+  Batch.resume(Records.saved.last() else panic("nothing was saved"), actions_except(), Records.save)
+}
+
+test "resuming is refused on a clock that's earlier than the save, by any amount" {
+  runs.keeping(() => {
+    BatchClock.time = minute(0)
+    var batch = start()
+    BatchClock.time = minute(50)
+    batch.feed_ph(6.5)
+    Board.plans.clear()
+
+    for wrong in [Moment.epoch(), minute(50) - 1s, minute(50) - 1us] {
+      BatchClock.time = wrong
+      expect resume() fails
+    }
+
+    expect Board.plans == [] and Board.alerts == [] and Records.saved.size == 3
+
+    BatchClock.time = minute(each(50, 52))
+    batch = resume()
+    BatchClock.time = minute(90) - 1us
+    batch.tick()
+    expect Machines.operated == ["rennet"]
+    tick_at(edit batch, 90)
+    expect Machines.operated == ["rennet", "cut"]
+  })
+}
