@@ -371,6 +371,10 @@ pub fn Batch.resume(record: Str, actions: Actions, take save: Save) -> Batch
     }
   }
 
+  // It carries on at the clock's time. If it stood still, a step would be recorded before its real
+  // time, and a later restart would cut the next gap short.
+  claim if succeeds { last BatchClock.now returned time and result.schedule.now == time }
+
   claim if succeeds {
     identical(result.actions, StepActions.new(result.schedule.steps, actions))
   }
