@@ -26,7 +26,7 @@
 - A failed step can't be skipped or confirmed. If it was done by hand, its action has to return on a retry.
 - A probe that gives no reading within 5 seconds is reported once for each outage and step. `feed_ph` still works, for a reading taken by hand.
 - After a reading that's late or cut short, the probe is reported as silent, unless the controller's task was canceled, or its deadline had passed before the probe was asked.
-- If the clock goes back, the batch's time stands still until the clock has caught up. So it does if a batch is resumed on a clock that's behind its record.
+- If the clock goes back under a running batch, its time stands still until the clock has caught up.
 - A recipe needs at least one step. A pH is from 0 to 14, with at most two decimal places, and a gap needs its unit (unless it's 0) and can't be negative.
 - A recipe's lines may end with any of Unicode's line breaks, and any kind of space around a name or a value is ignored.
 - A second action for the same step is refused. Actions for steps that a recipe doesn't have are ignored.
@@ -38,7 +38,7 @@
 - Failed saves raise one alert, and no more until a save has worked. A save that's interrupted counts as failed, unless that was inside `as_cleanup`.
 - A save that fails may still have been written. So after a restart, a step can be in doubt although its action was never called.
 - Resuming shows the plan, reports a step that has failed or is in doubt, and runs no action. Time spent down counts toward a gap.
-- Resuming is refused if the record isn't exactly the text that was saved, or if any step has no action, even one that's done.
+- Resuming is refused if the record isn't exactly the text that was saved, if any step has no action, even one that's done, or if the clock is earlier than when the record was saved, by any amount. The reason is the first of those that applies.
 - A step whose action had begun, with no saved outcome, is in doubt on resuming, as after a panic in that action. Its alert says when it began, in the plan's hours and minutes.
 - A confirmed step finished at the time that I give, from when it last began up to the batch's present time, or else now. The next gap counts from then.
 - I can correct any step that's done, as often as I like, to a time from the one that the plan has for it up to the batch's present time. The next gap counts from then, and the first planned times stay. A step that's due waits for the next tick, reading or poll.

@@ -62,7 +62,7 @@ fn main() {
 | `actions.register(step, action)` | Gives a step its action, which may use ports and wait. The step completes when the action returns, unless it was interrupted or is in doubt. |
 | `Batch.start(recipe, actions)` | Starts a batch. It fails if a step has no action. |
 | `Batch.start_saving(recipe, actions, save)` | The same, for a batch that gives its record to your function `save`. It also fails if the first save does. |
-| `Batch.resume(record, actions, save)` | Carries on from a record. It fails if that's damaged, or a step has no action. |
+| `Batch.resume(record, actions, save)` | Carries on from a record. It fails if that's damaged or a step has no action, or with `ClockBehind` if the clock is earlier than when it was saved. |
 | `batch.tick()` | Reads the clock, and runs the timed steps that are due. |
 | `batch.feed_ph(ph)` | The same, with a reading that was just taken. |
 | `batch.poll()` | The same, and reads the `Probe` itself if a step is waiting for a pH. |
@@ -206,7 +206,7 @@ The package can't check these limits, so your controller has to keep to them:
 - **Start a batch only when the maker says to,** and never because its record can't be found.
 - **Resume only the latest record.** An older one, such as a backup, repeats the steps since.
 - **Resume it only once** at each restart, when the batch that saved it is gone. Two batches from one record would both run the remaining actions.
-- **Resume on a clock that's right.** One that's ahead cuts a gap short, and one that's behind holds the batch up. `SteadyClock` reads the computer's time just once, so wait until that has been set.
+- **Use a clock that's right.** Resuming is refused if the clock is earlier than when the record was saved. But a wrong clock, ahead or behind, can't always be noticed, and can cut a gap short. So wait until the computer's time has been set before you start or resume a batch.
 - **`save` may return only once the record is safe.** If it fails, it has to leave the old record or the new one whole, and mustn't write it later. The package gives it no time limit, and the batch waits for it. A cancel or a deadline leaves it 5 seconds, unless it uses `tasks.uncanceled` as above. If a wait of its own inside `as_cleanup` is cut short, it has to fail, since one that returns is taken at its word.
 
 ## What's proved
@@ -234,8 +234,8 @@ And these hold for a batch that saves.
 - No record goes back on a step that was done, though a correction may make its time later. None has a step waiting whose action was called, or has one done that neither succeeded nor was confirmed.
 - After each call, a record with the batch's outcomes so far has been saved, or `needs_saving` is true.
 - An accepted correction tries one save, of a record that has the new time. `needs_saving` is then true exactly if that failed.
-- A record that's unchanged reads back as exactly what was saved. Resuming from it is refused if a step has no action. That it's accepted otherwise is only tested.
-- Resuming runs no action and saves nothing. It keeps the recipe, the start, the done steps' times and a failure's reason, and its time isn't before the record's. If it's refused, it shows nothing.
+- A record that's unchanged reads back as exactly what was saved. Resuming from it is refused if a step has no action, or the clock is earlier than the record's time. That it's accepted otherwise is only tested.
+- Resuming runs no action and saves nothing. It keeps the recipe, the start, the done steps' times and a failure's reason, and carries on at the clock's time. If it's refused, it shows nothing.
 - A step that the record has as running is in doubt on resuming. The board is told of a step that's in doubt or has failed.
 - A confirmation is accepted only if it names the step in doubt, and any time that it gives is from when that began up to now. That every such confirmation is accepted is only tested.
 - An accepted confirmation marks its step done at that time, or else now, without calling its action. A refused one changes nothing.

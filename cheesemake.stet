@@ -33,6 +33,7 @@ pub type BadActions = step_actions.BadActions
 pub type Save = savers.Save
 pub type SaveFailed = savers.SaveFailed
 pub type DamagedRecord = records.DamagedRecord
+pub type ClockBehind = schedules.ClockBehind
 pub type BadConfirmation = schedules.BadConfirmation
 pub type BadCorrection = schedules.BadCorrection
 
@@ -356,13 +357,15 @@ pub fn Batch.start_saving(recipe: Recipe, actions: Actions, take save: Save) -> 
 }
 
 // Carries on from a batch's latest record, and goes on saving. It shows the plan, and reports a
-// step that has failed or is in doubt. No action runs until the next call.
+// step that has failed or is in doubt. No action runs until the next call. It's refused if the
+// clock is earlier than when the record was saved.
 pub fn Batch.resume(record: Str, actions: Actions, take save: Save) -> Batch
-    fails DamagedRecord | BadActions uses BatchClock, Board {
+    fails DamagedRecord | BadActions | ClockBehind uses BatchClock, Board {
   claim perform never called and Saver.save never called
   claim before records.read(text) { text == record }
   claim succeeds == any records.read returned saved {
     every step in saved.steps { actions.has(step.name) }
+      and any BatchClock.now returned time { saved.now <= time }
   }
 
   claim if succeeds {
@@ -373,7 +376,9 @@ pub fn Batch.resume(record: Str, actions: Actions, take save: Save) -> Batch
 
   // It carries on at the clock's time. If it stood still, a step would be recorded before its real
   // time, and a later restart would cut the next gap short.
-  claim if succeeds { last BatchClock.now returned time and result.schedule.now == time }
+  claim if succeeds {
+    last BatchClock.now returned time and result.schedule.now == time
+  }
 
   claim if succeeds {
     identical(result.actions, StepActions.new(result.schedule.steps, actions))

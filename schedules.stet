@@ -80,9 +80,18 @@ pub fn Schedule.set_time(edit self, now: Moment) {
   @now = max(@now, now)
 }
 
+pub data ClockBehind { clock: Moment, saved: Moment }
+
+ClockBehind is Shown {
+  fn text(self) -> Text {
+    "the clock says {@clock}, but the batch was saved later, at {@saved}"
+  }
+}
+
 // Carries on from a schedule that was saved. A running step was saved just as it began.
-pub fn Schedule.resume(edit self, now: Moment) {
-  claim @is_resumed(old self, now)
+pub fn Schedule.resume(edit self, now: Moment) fails ClockBehind {
+  claim fails == (now < old @now)
+  claim if succeeds { @is_resumed(old self, now) } else { identical(self, old self) }
 
   // A step whose action may have been called is neither done nor begun again, unless it's retried.
   claim @completed_at == old @completed_at
@@ -90,15 +99,17 @@ pub fn Schedule.resume(edit self, now: Moment) {
     every cue: Cue { cue is :retry(_) or not @should_begin(cue) }
   }
 
+  if now < @now { fail ClockBehind { clock: now, saved: @now } }
   if @activity is :running { @activity = :in_doubt(@now) }
-  @now = max(@now, now)
+  @now = now
 }
 
 pub spec fn Schedule.is_resumed(self, saved: Schedule, clock: Moment) -> Bool {
   @steps == saved.steps
     and @started == saved.started
     and @completed_at == saved.completed_at
-    and @now == max(saved.now, clock)
+    and saved.now <= clock
+    and @now == clock
     and if saved.activity is :running {
       @activity == :in_doubt(saved.now)
     } else {

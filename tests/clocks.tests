@@ -1,6 +1,6 @@
 // Restarts on a clock that's wrong, or on a computer that has slept.
 
-import cheesemake { Batch, BatchClock, Board, Recipe, Records }
+import cheesemake { Batch, BatchClock, Board, ClockBehind, Recipe, Records }
 import runs
 import ./vat { FakeMachines, Machines, actions_except, minute, tick_at }
 
@@ -26,7 +26,7 @@ test "resuming is refused on a clock that's earlier than the save, by any amount
 
     for wrong in [Moment.epoch(), minute(50) - 1s, minute(50) - 1us] {
       BatchClock.time = wrong
-      expect resume() fails
+      expect resume() fails ClockBehind { clock: wrong, saved: minute(50) }
     }
 
     expect Board.plans == [] and Board.alerts == [] and Records.saved.size == 3
@@ -39,4 +39,10 @@ test "resuming is refused on a clock that's earlier than the save, by any amount
     tick_at(edit batch, 90)
     expect Machines.operated == ["rennet", "cut"]
   })
+}
+
+test "a refusal for a clock that's behind gives both times" {
+  expect "{ClockBehind { clock: Moment.epoch(), saved: minute(50) }}"
+    == "the clock says 1970-01-01T00:00:00.000Z, but the batch was saved later, at "
+      + "2027-01-15T08:50:00.000Z"
 }

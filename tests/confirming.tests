@@ -112,10 +112,11 @@ test "the maker sees a confirmation without waiting for its save" {
   })
 }
 
-test "on a clock that's behind the record, a step is confirmed at the batch's time" {
+test "on a clock that has gone back, a step is confirmed at the batch's time" {
   runs.keeping(() => {
     die_in_rennet()
-    var batch = resume_at(20)
+    var batch = resume_at(50)
+    BatchClock.time = minute(20)
     batch.confirm("rennet")
     expect minutes(batch) == [50, 90, 95, 155]
   })

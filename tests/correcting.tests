@@ -191,6 +191,7 @@ test "on a clock that has gone back, a step can be corrected up to the batch's t
     tick_at(edit batch, 60)
     expect correct_at(edit batch, 20, "rennet", 61) fails :too_late("rennet")
     correct_at(edit batch, 20, "rennet", 60)
-    expect minutes(resume_at(20)) == [60, 100, 105, 165]
+    expect resume_at(59) fails cheesemake.ClockBehind { .. }
+    expect minutes(resume_at(60)) == [60, 100, 105, 165]
   })
 }

@@ -204,9 +204,11 @@ fn Model.correct(edit self, index: Int, finished: Int) -> Bool {
   true
 }
 
-fn Model.restart(edit self) {
+// Returns whether it was accepted.
+fn Model.restart(edit self) -> Bool {
   saved = @saved[@saved.size - 1]
-  @now = max(saved.now, @clock)
+  if @clock < saved.now { return false }
+  @now = @clock
   @done_at = saved.done_at
   @is_stuck = saved.is_stuck
   @in_doubt_since = saved.began
@@ -219,6 +221,8 @@ fn Model.restart(edit self) {
   if saved.began is some(began) {
     @alerts.push(:step_in_doubt(step, morning + began * 1m, morning))
   }
+
+  true
 }
 
 fn Model.last_jam(self) -> Text { "jam {@runs.count(run => run.0 == @done_at.size) - 1}" }
@@ -393,8 +397,12 @@ fn compare(edit batch: Batch, edit model: Model, call: Call) {
       model.room = room
     }
     :restart => if Records.saved.last() is some(record) {
-      batch = Batch.resume(record, actions_for(model.lines), save)
-      model.restart()
+      actions = actions_for(model.lines)
+      if model.restart() {
+        batch = Batch.resume(record, actions, save)
+      } else {
+        expect Batch.resume(record, actions, save) fails cheesemake.ClockBehind { .. }
+      }
     }
   }
 

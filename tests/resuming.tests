@@ -12,9 +12,7 @@ with cheesemake, Machines = FakeMachines {}
 test "a resumed batch keeps its times, carries on and goes on saving" {
   runs.keeping(() => {
     _ = start_to_rennet(actions_except())
-
-    // At 0:20, the clock is behind the record.
-    var batch = resume_at(each(70, 20))
+    var batch = resume_at(each(70, 50))
     expect Machines.operated == ["rennet"] and Board.alerts == [] and Records.saved.size == 3
     expect Board.plans.last() == batch.plan and batch.plan.started == minute(0)
     expect statuses(batch) == [:done, :waiting, :upcoming, :upcoming]
