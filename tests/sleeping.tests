@@ -1,0 +1,119 @@
+// Batches on the real clock, whose computer sleeps or has its time set. Its day begins at 9:00.
+
+import cheesemake { Batch, BatchClock, Board, Recipe, Records, SteadyClock }
+import clock { FakeClock }
+import runs
+import sim
+import tasks
+import ./vat { FakeMachines, Machines, actions_except }
+
+with cheesemake, Machines = FakeMachines {}, Clock = FakeClock.new()
+
+const recipe = "rennet: at pH 6.5, expected after 1h\ncut: after 40m"
+
+fn at(hour: Int, minute: Int) -> Moment {
+  Moment.from_ms(FakeClock.new().ms) + (hour - 9) * 1h + minute * 1m
+}
+
+// Waits until the computer says that time.
+fn wait_until(hour: Int, minute: Int) {
+  sim.set_max_delay(0ms)
+  while Clock.now() < at(hour, minute) { _ = tasks.sleep(1m) }
+}
+
+fn start() -> Batch {
+  Batch.start_saving(Recipe.parse(recipe), actions_except(), Records.save)
+}
+
+fn resume() -> Batch {
+  Batch.resume(Records.saved.last() else panic("nothing was saved"), actions_except(), Records.save)
+}
+
+// Returns whether the curd has been cut after a tick at that time.
+fn is_cut_at(edit batch: Batch, hour: Int, minute: Int) -> Bool {
+  wait_until(hour, minute)
+  batch.tick()
+  Machines.operated.has("cut")
+}
+
+test "a restart keeps a gap, if the computer slept before the batch" {
+  Clock.jump_after(1m, 8h)
+  with BatchClock = SteadyClock.new() {
+    wait_until(17, 5)
+    runs.keeping(() => {
+      var batch = start()
+      batch.feed_ph(6.5)
+    })
+  }
+
+  wait_until(17, 7)
+  with BatchClock = SteadyClock.new() {
+    runs.keeping(() => {
+      var batch = resume()
+      expect not is_cut_at(edit batch, 17, 7) and not is_cut_at(edit batch, 17, 44)
+      expect is_cut_at(edit batch, 17, 46)
+    })
+  }
+
+  expect Machines.operated == ["rennet", "cut"] and Board.alerts == []
+}
+
+test "two restarts keep a gap, if the computer slept during the batch" {
+  Clock.jump_after(10m, 25m)
+  with BatchClock = SteadyClock.new() {
+    runs.keeping(() => {
+      var batch = start()
+      wait_until(9, 50)
+      batch.feed_ph(6.5)
+    })
+  }
+
+  wait_until(9, 52)
+  with BatchClock = SteadyClock.new() {
+    runs.keeping(() => {
+      var batch = resume()
+      expect not is_cut_at(edit batch, 9, 52)
+    })
+  }
+
+  wait_until(10, 10)
+  with BatchClock = SteadyClock.new() {
+    runs.keeping(() => {
+      var batch = resume()
+      expect not is_cut_at(edit batch, 10, 10) and not is_cut_at(edit batch, 10, 29)
+      expect is_cut_at(edit batch, 10, 31)
+    })
+  }
+}
+
+test "setting the time forward doesn't count toward a gap, while the controller runs" {
+  Clock.jump_after(1h, 3h)
+  with BatchClock = SteadyClock.new() {
+    runs.keeping(() => {
+      var batch = start()
+      wait_until(9, 50)
+      batch.feed_ph(6.5)
+
+      // These are 10:00, 10:29 and 10:30 on the wall.
+      expect not is_cut_at(edit batch, 13, 0) and not is_cut_at(edit batch, 13, 29)
+      expect is_cut_at(edit batch, 13, 30)
+    })
+  }
+}
+
+test "a record that an earlier version saved resumes with its gap" {
+  record = `236:b96090a1 {"steps":[{"name":"rennet","trigger":{"at_ph":[6.50,3600]}},`
+    + `{"name":"cut","trigger":{"after":2400}}],"started":"2027-03-01T09:00:00.000Z",`
+    + `"now":"2027-03-01T09:50:00.000Z","completed_at":["2027-03-01T09:50:00.000Z"],`
+    + `"activity":"waiting"}`
+
+  Records.saved.push(record)
+  wait_until(9, 52)
+  with BatchClock = SteadyClock.new() {
+    runs.keeping(() => {
+      var batch = resume()
+      expect batch.plan.rows.map(row => row.at) == [at(9, 50), at(10, 30)]
+      expect not is_cut_at(edit batch, 10, 29) and is_cut_at(edit batch, 10, 30)
+    })
+  }
+}
