@@ -2,6 +2,7 @@
 
 import cheesemake { Batch, BatchClock, Board, Recipe, Records, SteadyClock }
 import clock { FakeClock }
+import random
 import runs
 import sim
 import tasks
@@ -21,8 +22,8 @@ fn wait_until(hour: Int, minute: Int) {
   while Clock.now() < at(hour, minute) { _ = tasks.sleep(1m) }
 }
 
-fn start() -> Batch {
-  Batch.start_saving(Recipe.parse(recipe), actions_except(), Records.save)
+fn start(text: Str = recipe) -> Batch {
+  Batch.start_saving(Recipe.parse(text), actions_except(), Records.save)
 }
 
 fn resume() -> Batch {
@@ -116,4 +117,74 @@ test "a record that an earlier version saved resumes with its gap" {
       expect not is_cut_at(edit batch, 10, 29) and is_cut_at(edit batch, 10, 30)
     })
   }
+}
+
+// With `resume`, the controller takes up the record again and keeps its clock, as after a panic.
+type Event = wait | sleep | tick | correct | resume | restart
+
+// When the present gap began, by the wall and by the time that the computer has been awake.
+data GapStart { wall: Moment, awake: MonotonicTime, has_resumed: Bool = false }
+
+fn gap_start() -> GapStart { GapStart { wall: Clock.now(), awake: Clock.monotonic() } }
+
+const timed_recipe = "rennet: after 7m\ncut: after 7m\nstir: after 7m\ndrain: after 7m"
+const gap = 7m
+
+// Lets a minute or two pass, in which the computer may also sleep for a while.
+fn pass_time(edit rng: random.Rng, sleeps: Bool) {
+  if sleeps { Clock.jump_after(1s, (1 + rng.below(9)) * 1m) }
+  _ = tasks.sleep((1 + rng.below(2)) * 1m)
+}
+
+// Runs a batch until it has finished, or the controller is restarted.
+fn control(edit batch: Batch, edit since: GapStart, edit rng: random.Rng) {
+  while not batch.is_finished() {
+    match Event.all[rng.below(Event.all.size)] {
+      :wait => pass_time(edit rng, false)
+      :sleep => pass_time(edit rng, true)
+      :tick => {
+        done = Machines.operated.size
+        batch.tick()
+        awake = Clock.monotonic() - since.awake
+        if Machines.operated.size > done {
+          expect Clock.now() - since.wall >= gap
+          expect awake >= gap or since.has_resumed
+          since = gap_start()
+        } else {
+          expect awake < gap
+        }
+      }
+      :correct => if Machines.operated.last() is some(step) {
+        batch.correct(step, BatchClock.now())
+        since = gap_start()
+      }
+      :resume => {
+        batch = resume()
+        since.has_resumed = true
+      }
+      :restart => return
+    }
+  }
+}
+
+test "whenever the computer sleeps and the controller restarts, each gap is whole" (seed: u64) {
+  sim.set_max_delay(0ms)
+  var rng = random.new(seed), since = gap_start()
+  while not Machines.operated.has("drain") {
+    with BatchClock = SteadyClock.new() {
+      pass_time(edit rng, rng.below(2) == 0)
+      runs.keeping(() => {
+        since = if Records.saved.is_empty() {
+          gap_start()
+        } else {
+          GapStart { ..since, has_resumed: true }
+        }
+
+        var batch = if Records.saved.is_empty() { start(timed_recipe) } else { resume() }
+        control(edit batch, edit since, edit rng)
+      })
+    }
+  }
+
+  expect Machines.operated == ["rennet", "cut", "stir", "drain"] and Board.alerts == []
 }
