@@ -14,6 +14,7 @@
 8. A correction that's refused changes nothing.
 9. A correction that has been saved survives a restart.
 10. A reading that took over 5 seconds, or was cut short, fires no step, however the probe's driver waits.
+11. While the computer's time is right, no restart shortens a gap, even if the computer has slept.
 
 ## Other rules
 - The first step's gap counts from `Batch.start`, which runs no action itself.
@@ -27,6 +28,7 @@
 - A probe that gives no reading within 5 seconds is reported once for each outage and step. `feed_ph` still works, for a reading taken by hand.
 - After a reading that's late or cut short, the probe is reported as silent, unless the controller's task was canceled, or its deadline had passed before the probe was asked.
 - If the clock goes back under a running batch, its time stands still until the clock has caught up.
+- A record takes the computer's time at its word, even if that has been set back since the controller started.
 - A recipe needs at least one step. A pH is from 0 to 14, with at most two decimal places, and a gap needs its unit (unless it's 0) and can't be negative.
 - A recipe's lines may end with any of Unicode's line breaks, and any kind of space around a name or a value is ignored.
 - A second action for the same step is refused. Actions for steps that a recipe doesn't have are ignored.

@@ -83,7 +83,7 @@ A polled reading that took over 5 seconds, or was cut short, fires nothing, and 
 
 ## Correcting a step's time
 
-An action that only tells a worker what to do returns before the work is done. If the rennet went in eight minutes after the telling, call `batch.correct("rennet", batch.plan.rows[0].at + 8m)`. The next gap then counts from that time, and the maker sees the new plan at once. A correction runs no action, so a step that's due waits for the next tick, reading or poll.
+An action that only tells a worker what to do returns before the work is done. If the rennet went in eight minutes after the telling, call `batch.correct("rennet", batch.plan.rows[0].at + 8m)`. The next gap then counts from that time, and the maker sees the new plan at once. The time is on the plan's clock, `BatchClock.now()`, which may be behind the computer's (see Clocks). A correction runs no action, so a step that's due waits for the next tick, reading or poll.
 
 A step can be corrected more than once. A correction that's refused changes nothing, and gives one of these reasons:
 
@@ -209,9 +209,20 @@ The package can't check these limits, so your controller has to keep to them:
 - **Use a clock that's right.** Resuming is refused if the clock is earlier than when the record was saved. But a wrong clock, ahead or behind, can't always be noticed, and can cut a gap short. So wait until the computer's time has been set before you start or resume a batch.
 - **`save` may return only once the record is safe.** If it fails, it has to leave the old record or the new one whole, and mustn't write it later. The package gives it no time limit, and the batch waits for it. A cancel or a deadline leaves it 5 seconds, unless it uses `tasks.uncanceled` as above. If a wait of its own inside `as_cleanup` is cut short, it has to fail, since one that returns is taken at its word.
 
+## Clocks
+
+`BatchClock` gives two times. A running batch goes by `now`, and a record goes by `wall`, which is the computer's time. `SteadyClock`'s `now` begins at the computer's time, and then counts only the time that it's awake.
+
+- **While a controller keeps running, neither sleep nor setting the time forward counts toward a gap.** If the computer sleeps for 25 minutes during one, the step runs 25 minutes late, and the plan doesn't show it. So keep it awake during a batch.
+- **While the computer's time is right, no restart shortens a gap.** All the time since the last save counts, including sleep. Resuming puts all the plan's times on the new `now` together, so after a sleep they move, but the hours and minutes since the start stay the same.
+- **The time of a correction or a confirmation is on `BatchClock.now()`,** as the plan's times are. After a sleep that's behind `Clock.now()`, so work it out from `BatchClock.now()` or the plan, and not from the computer's time.
+- **A clock of your own now needs a `wall` method.** If its `now` keeps to the real date and time, write `fn wall(self) -> Moment { @now() }`. If it can fall behind, as in a sleep, return `Clock.now()`. Your controller needs the grant `may use Clock` even so, if it calls `poll`.
+
+Records from before there was a `wall` still resume, with their times taken as the computer's. So one that was saved after a sleep can still cut its gap short.
+
 ## What's proved
 
-These hold for recipes of any length, and for any order of calls. "Now" is the latest time that the batch has read from `BatchClock`. Where a rule says that an action runs, a batch that saves still holds it back if the save before it fails.
+These hold for recipes of any length, and for any order of calls. "Now" is the latest time that the batch has taken from `BatchClock.now`. Where a rule says that an action runs, a batch that saves still holds it back if the save before it fails.
 
 - An action that has succeeded never runs again in that batch. One that has failed or is in doubt runs again only in a call of `retry` that names its step. Such a retry is never refused, and runs the action once.
 - No action runs before the one ahead of it has succeeded or been confirmed.
@@ -234,8 +245,10 @@ And these hold for a batch that saves.
 - No record goes back on a step that was done, though a correction may make its time later. None has a step waiting whose action was called, or has one done that neither succeeded nor was confirmed.
 - After each call, a record with the batch's outcomes so far has been saved, or `needs_saving` is true.
 - An accepted correction tries one save, of a record that has the new time. `needs_saving` is then true exactly if that failed.
-- A record that's unchanged reads back as exactly what was saved. Resuming from it is refused if a step has no action, or the clock is earlier than the record's time. That it's accepted otherwise is only tested.
-- Resuming runs no action and saves nothing. It keeps the recipe, the start, the done steps' times and a failure's reason, and carries on at the clock's time. If it's refused, it shows nothing.
+- A record has the batch's times, all moved by the difference between `wall` and `now` as it's saved.
+- A record that's unchanged reads back as exactly what was saved. Resuming from it is refused if a step has no action, or `wall` is earlier than the record's time. That it's accepted otherwise is only tested.
+- Resuming runs no action and saves nothing. It keeps the recipe and a failure's reason, and carries on at the clock's time. If it's refused, it shows nothing.
+- Unless `now` had gone back, a restart adds to the time since the start, and since each done step, exactly what `wall` says has passed since the save.
 - A step that the record has as running is in doubt on resuming. The board is told of a step that's in doubt or has failed.
 - A confirmation is accepted only if it names the step in doubt, and any time that it gives is from when that began up to now. That every such confirmation is accepted is only tested.
 - An accepted confirmation marks its step done at that time, or else now, without calling its action. A refused one changes nothing.
@@ -257,6 +270,7 @@ Each of those is about one call. That they add up to "nothing runs twice" and "a
 - Which reason a refused correction gives.
 - That an outcome's save is tried at once, that a failed one is tried again at each later tick, reading or poll, and that nothing else is saved.
 - The probe's limit of 5 seconds, the alerts for a silent probe and for failed saves, and that no other alert is raised.
-- `SteadyClock`, the fakes, and batches that run in several tasks at once.
+- That `SteadyClock` gives the right two times after a sleep.
+- The fakes, and batches that run in several tasks at once.
 
-tests/model.tests compares whole batches of up to 24 steps with a plain model, through failures, every kind of probe answer, a clock that goes back, failed saves, restarts, confirmations and corrections. tests/crashes.tests kills a controller in its saves and actions, and checks that steps ran once, in order and with their gaps, and that a saved correction was kept. tests/interruptions.tests cancels calls and gives them deadlines, and checks that a step is done exactly when all its work is known to be, that a reading counts only if it was whole and in time, and that only a probe that had its chance is blamed. test/importer.sh runs the examples above in a new project, kills and restarts the one that saves, runs it with a record that's missing, damaged or already there, and checks that a controller can't copy a batch or reach its actions.
+tests/model.tests compares whole batches of up to 24 steps with a plain model, through failures, every kind of probe answer, a clock that goes back, failed saves, restarts, confirmations and corrections. tests/crashes.tests kills a controller in its saves and actions, and checks that steps ran once, in order and with their gaps, and that a saved correction was kept. tests/interruptions.tests cancels calls and gives them deadlines, and checks that a step is done exactly when all its work is known to be, that a reading counts only if it was whole and in time, and that only a probe that had its chance is blamed. tests/sleeping.tests mixes sleeps, corrections and restarts on the real clock, and times each gap by the wall. test/importer.sh runs the examples above in a new project, kills and restarts the one that saves, runs it with a record that's missing, damaged or already there, and checks that a controller can't copy a batch or reach its actions.

@@ -7,6 +7,7 @@ pub fn FakeBatchClock.advance(edit self, duration: Duration) { @time += duration
 
 pub FakeBatchClock is BatchClock {
   fn now(self) -> Moment { @time }
+  fn wall(self) -> Moment { @time }
 }
 
 // A probe that reads whatever a test last set. With none, it gives no reading.

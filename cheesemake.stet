@@ -37,21 +37,25 @@ pub type ClockBehind = schedules.ClockBehind
 pub type BadConfirmation = schedules.BadConfirmation
 pub type BadCorrection = schedules.BadCorrection
 
-// The time that batches run by. It mustn't jump, since a jump forward would cut a wait short.
 pub port BatchClock {
+  // The time that batches run by. It mustn't jump, since a jump forward would cut a wait short.
   now() -> Moment
+
+  // The time that records go by, which is what the next controller's clock would say now.
+  wall() -> Moment
 }
 
-// The real clock. It reads the wall clock once and counts from there, so that correcting the
-// computer's time doesn't affect a batch.
-pub type SteadyClock { wall: Moment, monotonic: MonotonicTime }
+// The real clock. It reads the wall clock once and counts from there, so that neither sleep nor
+// correcting the computer's time affects a running batch.
+pub type SteadyClock { start: Moment, monotonic: MonotonicTime }
 
 pub fn SteadyClock.new() -> SteadyClock uses Clock {
-  SteadyClock { wall: Clock.now(), monotonic: Clock.monotonic() }
+  SteadyClock { start: Clock.now(), monotonic: Clock.monotonic() }
 }
 
 pub SteadyClock is BatchClock {
-  fn now(self) -> Moment uses Clock { @wall + (Clock.monotonic() - @monotonic) }
+  fn now(self) -> Moment uses Clock { @start + (Clock.monotonic() - @monotonic) }
+  fn wall(self) -> Moment uses Clock { Clock.now() }
 }
 
 const probe_limit = 5s
@@ -253,6 +257,10 @@ spec fn has_same_progress(a: Schedule, b: Schedule) -> Bool {
   a.completed_at == b.completed_at and a.activity == b.activity
 }
 
+spec fn were_read(now: Moment, wall: Moment) -> Bool {
+  BatchClock.now returned now and BatchClock.wall returned wall
+}
+
 // Whether a step couldn't begin, because the record that says so couldn't be saved.
 spec fn was_held_back() -> Bool {
   any Saver.save(_, saved) failed _ { saved.activity is :running }
@@ -292,6 +300,7 @@ claim never uses Schedule.resume except [Batch.resume]
 claim never uses Schedule.confirm except [Batch.confirm]
 claim never uses Schedule.correct except [Batch.correct]
 claim never uses Saver.save except [Batch.start_saving, Batch.advance, Batch.correct]
+claim never uses Saver.save except [Batch.start_saving, Saving.save]
 claim never uses Schedule.begin except [Batch.advance]
 claim never uses Schedule.end except [Batch.advance]
 claim never uses Schedule.set_time except [Batch.advance]
@@ -345,12 +354,13 @@ pub fn Batch.start_saving(recipe: Recipe, actions: Actions, take save: Save) -> 
     identical(result.actions, StepActions.new(recipe.steps, actions))
   }
 
+  claim before Saver.save(_, _, now, wall) { were_read(now, wall) }
   claim if succeeds { result.is_set_up(save) } else { Board.show never called }
 
   in_order = StepActions.new(recipe.steps, actions)
   schedule = Schedule.new(recipe, BatchClock.now())
   saver = Saver.new(save)
-  saver.save(schedule)
+  saver.save(schedule, BatchClock.now(), BatchClock.wall())
   plan = plans.of(schedule)
   Board.show(plan)
   Batch { schedule, actions: in_order, saving: Saving { saver }, plan }
@@ -365,19 +375,24 @@ pub fn Batch.resume(record: Str, actions: Actions, take save: Save) -> Batch
   claim before records.read(text) { text == record }
   claim succeeds == any records.read returned saved {
     every step in saved.steps { actions.has(step.name) }
-      and any BatchClock.now returned time { saved.now <= time }
+      and any BatchClock.wall returned wall { saved.now <= wall }
+  }
+
+  // The record is resumed by the wall clock, and all its times are then put on the batch's.
+  claim before Schedule.shifted(resumed, _) {
+    any records.read returned saved {
+      any BatchClock.wall returned wall { resumed.is_resumed(saved, wall) }
+    }
   }
 
   claim if succeeds {
-    any records.read returned saved {
-      any BatchClock.now returned time { result.schedule.is_resumed(saved, time) }
-    }
+    any Schedule.shifted returned shifted { result.schedule == shifted }
   }
 
   // It carries on at the clock's time. If it stood still, a step would be recorded before its real
   // time, and a later restart would cut the next gap short.
   claim if succeeds {
-    last BatchClock.now returned time and result.schedule.now == time
+    any BatchClock.now returned time { result.schedule.now == time }
   }
 
   claim if succeeds {
@@ -389,7 +404,12 @@ pub fn Batch.resume(record: Str, actions: Actions, take save: Save) -> Batch
 
   var schedule = records.read(record)
   in_order = StepActions.new(schedule.steps, actions)
-  schedule.resume(BatchClock.now())
+
+  // A save reads the two clocks in the other order, so the time between can only lengthen a gap.
+  wall = BatchClock.wall()
+  schedule.resume(wall)
+  schedule = schedule.shifted(BatchClock.now() - wall)
+
   plan = plans.of(schedule)
   Board.show(plan)
   report(schedule)
@@ -786,8 +806,10 @@ fn Saving.allows_begin(edit self, schedule: Schedule, cue: Cue) -> Bool {
 fn Saving.note_outcome(edit self) { @is_behind = @saver is not none }
 
 fn Saving.save(edit self, schedule: Schedule) -> Bool {
+  claim before Saver.save(_, _, now, wall) { were_read(now, wall) }
+
   saver = @saver else return true
-  saver.save(schedule) catch failure {
+  saver.save(schedule, BatchClock.now(), BatchClock.wall()) catch failure {
     if not @is_failing { Board.alert(:save_failed(failure.reason)) }
     @is_failing = true
     return false

@@ -21,8 +21,10 @@ pub type Saver { keep: Save }
 pub fn Saver.new(take save: Save) -> Saver { Saver { keep: save } }
 
 // The proofs stop here. They take a call of this to succeed only if the schedule's record was kept.
-pub fn Saver.save(self, schedule: Schedule) fails SaveFailed {
-  record = records.write(schedule)
+pub fn Saver.save(self, schedule: Schedule, now: Moment, wall: Moment) fails SaveFailed {
+  claim before records.write(written) { written == schedule.for_record(now, wall) }
+
+  record = records.write(schedule.for_record(now, wall))
 
   // A controller that's stopping still saves. But a save may return unfinished once it's cut short.
   if as_cleanup(() => tasks.within(forever, () => @keep(record))) is :cut_short(_) {

@@ -80,6 +80,44 @@ pub fn Schedule.set_time(edit self, now: Moment) {
   @now = max(@now, now)
 }
 
+// The same schedule, by a clock that's this much further ahead.
+pub fn Schedule.shifted(take self, by: Duration) -> Schedule {
+  claim result.is_shifted(old self, by)
+
+  if @started + by - @started != by or @now + by - @now != by {
+    panic("a batch's times fit in a Moment on either clock")
+  }
+
+  Schedule {
+    steps: @steps,
+    started: @started + by,
+    now: @now + by,
+    completed_at: @completed_at.map(at => at + by),
+    activity: if @activity is :in_doubt(began) { :in_doubt(began + by) } else { @activity },
+  }
+}
+
+pub spec fn Schedule.is_shifted(self, earlier: Schedule, by: Duration) -> Bool {
+  @steps == earlier.steps
+    and @started - earlier.started == by
+    and @now - earlier.now == by
+    and @completed_at.size == earlier.completed_at.size
+    and every index, at in @completed_at { at - earlier.completed_at[index] == by }
+    and if earlier.activity is :in_doubt(began) {
+      @activity is :in_doubt(since) and since - began == by
+    } else {
+      @activity == earlier.activity
+    }
+}
+
+// What to save when the batch's clock says `now`, and the wall clock says `wall`. A record goes by
+// the wall clock, since that's the only one that outlasts a restart.
+pub fn Schedule.for_record(self, now: Moment, wall: Moment) -> Schedule {
+  claim result.is_shifted(Schedule { ..self, now: max(@now, now) }, wall - now)
+
+  Schedule { ..self, now: max(@now, now) }.shifted(wall - now)
+}
+
 pub data ClockBehind { clock: Moment, saved: Moment }
 
 ClockBehind is Shown {
@@ -115,6 +153,28 @@ pub spec fn Schedule.is_resumed(self, saved: Schedule, clock: Moment) -> Bool {
     } else {
       @activity == saved.activity
     }
+}
+
+// However far either controller's clock is from the wall's, a restart adds to the time since each
+// step just what passed on the wall between the save and the resume.
+pub proof fn restart_counts_wall_time(
+  before: Schedule,
+  saved_now: Moment,
+  saved_wall: Moment,
+  resumed: Schedule,
+  wall: Moment,
+  after: Schedule,
+  now: Moment,
+) {
+  require before.now <= saved_now
+  require resumed.is_resumed(before.for_record(saved_now, saved_wall), wall)
+  require after.is_shifted(resumed, now - wall)
+
+  claim after.now == now
+    and (now - after.started) - (saved_now - before.started) == wall - saved_wall
+  claim every index, at in before.completed_at {
+    (now - after.completed_at[index]) - (saved_now - at) == wall - saved_wall
+  }
 }
 
 // Begins the current step if it's ready, and returns its index. The caller then has to run its

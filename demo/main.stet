@@ -76,6 +76,7 @@ PretendVat is Vat {
 
 PretendVat is BatchClock {
   fn now(self) -> Moment { Moment.epoch() + @elapsed }
+  fn wall(self) -> Moment { @now() }
 }
 
 PretendVat is Probe {

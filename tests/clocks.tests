@@ -1,4 +1,4 @@
-// Restarts on a clock that's wrong, or on a computer that has slept.
+// Resuming on a clock that's behind.
 
 import cheesemake { Batch, BatchClock, Board, ClockBehind, Recipe, Records }
 import runs
@@ -38,6 +38,26 @@ test "resuming is refused on a clock that's earlier than the save, by any amount
     expect Machines.operated == ["rennet"]
     tick_at(edit batch, 90)
     expect Machines.operated == ["rennet", "cut"]
+  })
+}
+
+test "a record has the time of its own save, even if the one before was slow" {
+  runs.keeping(() => {
+    BatchClock.time = minute(0)
+    both_due = Recipe.parse("rennet: after 0s\ncut: after 0s")
+    var batch = Batch.start_saving(both_due, actions_except(), record => {
+      Records.save(record)
+      BatchClock.advance(1m)
+    })
+
+    batch.tick()
+    expect Records.saved.size == 5
+    for index, record in Records.saved {
+      BatchClock.time = minute(index) - 1us
+      expect Batch.resume(record, actions_except(), Records.save) fails ClockBehind { .. }
+      BatchClock.time = minute(index)
+      expect Batch.resume(record, actions_except(), Records.save) succeeds
+    }
   })
 }
 

@@ -102,6 +102,49 @@ test "setting the time forward doesn't count toward a gap, while the controller 
   }
 }
 
+test "a restart keeps a gap, if the computer's time was ahead and has been put right" {
+  Clock.jump_after(0s, 3h)
+  _ = tasks.sleep(0s)
+  with BatchClock = SteadyClock.new() {
+    Clock.jump_after(0s, -3h)
+    runs.keeping(() => {
+      var batch = start()
+      wait_until(9, 50)
+      batch.feed_ph(6.5)
+      expect batch.plan.rows[0].at == at(12, 50)
+    })
+  }
+
+  wait_until(9, 52)
+  with BatchClock = SteadyClock.new() {
+    runs.keeping(() => {
+      var batch = resume()
+      expect not is_cut_at(edit batch, 10, 29) and is_cut_at(edit batch, 10, 30)
+    })
+  }
+}
+
+test "after a sleep, a step in doubt and a clock that's behind are judged by the wall" {
+  Clock.jump_after(10m, 25m)
+  with BatchClock = SteadyClock.new() {
+    runs.keeping(() => {
+      var batch = start()
+      wait_until(9, 50)
+      vat.die_in_action(() => batch.feed_ph(6.5))
+    })
+  }
+
+  runs.keeping(() => {
+    BatchClock.time = at(9, 49)
+    expect resume() fails cheesemake.ClockBehind { clock: at(9, 49), saved: at(9, 50) }
+
+    BatchClock.time = at(9, 52)
+    var batch = resume()
+    expect Board.alerts == [:step_in_doubt("rennet", at(9, 50), at(9, 25))]
+    expect batch.confirm("rennet", at(9, 49)) fails :too_early("rennet")
+  })
+}
+
 test "a record that an earlier version saved resumes with its gap" {
   record = `236:b96090a1 {"steps":[{"name":"rennet","trigger":{"at_ph":[6.50,3600]}},`
     + `{"name":"cut","trigger":{"after":2400}}],"started":"2027-03-01T09:00:00.000Z",`
