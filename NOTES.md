@@ -1,7 +1,7 @@
 # Notes
 
 ## Open questions
-- **Should a correction be accepted when it shows that the next step came too soon?** Say rennet is done at 0:50 and cut at 1:30, and I then correct rennet to 0:58. That's within the range that a correction may have, but it leaves cut 32 of its 40 minutes, against rules 3 and 4. So it's refused, and the plan keeps a time that I know is wrong. Accepting it would take an exception to those rules, and a retry that can be made to wait.
+There are none.
 
 ## Rules that must always hold
 1. Nothing is done to my batch twice, wherever and however often the controller dies. A step's action runs once, and again only if it failed or is in doubt, and I ask for a retry.
@@ -44,5 +44,5 @@
 - A step whose action had begun, with no saved outcome, is in doubt on resuming, as after a panic in that action. Its alert says when it began, in the plan's hours and minutes.
 - A confirmed step finished at the time that I give, from when it last began up to the batch's present time, or else now. The next gap counts from then.
 - I can correct any step that's done, as often as I like, to a time from the one that the plan has for it up to the batch's present time. The next gap counts from then, and the first planned times stay. A step that's due waits for the next tick, reading or poll.
-- Once the next step has begun, a correction has to leave it its whole gap, or for a pH step, leave the two in order. That's measured to the next step's time in the plan (when it finished, or now if it has failed), or to when it began if it's in doubt.
+- Once the next step has begun, a correction has to leave it its whole gap, or for a pH step, leave the two in order. That's measured to the next step's time in the plan (when it finished, or now if it has failed), or to when it began if it's in doubt. One that doesn't is refused, even if it's the true time.
 - A correction to the time that a step already has is accepted and saved like any other. The board gets a plan only if that has changed.
