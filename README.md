@@ -79,7 +79,7 @@ A failed action doesn't fail the call. It goes to `Board.alert`, and the batch w
 
 Work inside `as_cleanup` goes on for 5 seconds after a cancel or a deadline, and the package can't see whether it was then cut short. So **an action that returns 5 seconds or more after a cancel or a deadline leaves its step in doubt,** unless it counts as failed. That includes one that finished inside `tasks.uncanceled`, and one that began that late. The board gets an alert, and the batch waits for the maker to retry or confirm the step, whether or not it saves.
 
-A polled reading that took over 5 seconds, or was cut short, fires nothing, and the board is told that the probe is silent. That holds even if the driver waits inside `as_cleanup` or `tasks.uncanceled`, though the poll then lasts as long as the driver does. A driver that gives up sooner, by a time limit of its own, has to answer `:no_reading`.
+A polled reading that took over 5 seconds, or was cut short, fires nothing, and unless the controller is stopping, the board is told that the probe is silent. That holds even if the driver waits inside `as_cleanup` or `tasks.uncanceled`, though the poll then lasts as long as the driver does. A driver that gives up sooner, by a time limit of its own, has to answer `:no_reading`.
 
 ## Correcting a step's time
 
@@ -216,7 +216,7 @@ The package can't check these limits, so your controller has to keep to them:
 - **While a controller keeps running, neither sleep nor setting the time forward counts toward a gap.** If the computer sleeps for 25 minutes during one, the step runs 25 minutes late, and the plan doesn't show it. So keep it awake during a batch.
 - **While the computer's time is right, no restart shortens a gap.** All the time since the last save counts, including sleep. Resuming puts all the plan's times on the new `now` together, so after a sleep they move, but the hours and minutes since the start stay the same.
 - **The time of a correction or a confirmation is on `BatchClock.now()`,** as the plan's times are. After a sleep that's behind `Clock.now()`, so work it out from `BatchClock.now()` or the plan, and not from the computer's time.
-- **A clock of your own now needs a `wall` method.** If its `now` keeps to the real date and time, write `fn wall(self) -> Moment { @now() }`. If it can fall behind, as in a sleep, return `Clock.now()`. Your controller needs the grant `may use Clock` even so, if it calls `poll`.
+- **A clock of your own has to add a `wall` method.** If its `now` keeps to the real date and time, write `fn wall(self) -> Moment { @now() }`. If it can fall behind, as in a sleep, return `Clock.now()`. Your controller needs the grant `may use Clock` even so, if it calls `poll`.
 
 Records from before there was a `wall` still resume, with their times taken as the computer's. So one that was saved after a sleep can still cut its gap short.
 
@@ -268,6 +268,7 @@ Each of those is about one call. That they add up to "nothing runs twice" and "a
 - Reading a recipe from text, `Row.shift`, the printed table and the messages.
 - That a damaged record is refused. Its size and CRC-32 catch accidents, and not forgery.
 - Which reason a refused correction gives.
+- The time at which a step is said to have begun, if its action leaves it in doubt.
 - That an outcome's save is tried at once, that a failed one is tried again at each later tick, reading or poll, and that nothing else is saved.
 - The probe's limit of 5 seconds, the alerts for a silent probe and for failed saves, and that no other alert is raised.
 - That `SteadyClock` gives the right two times after a sleep.
