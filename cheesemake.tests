@@ -176,6 +176,21 @@ test "only the step that failed can be retried" {
   })
 }
 
+test "a retry has to name its step exactly" {
+  runs.keeping(() => {
+    Machines.is_jammed = true
+    var batch = start("Cut: after 0\ncut: after 0")
+    expect minutes(batch.plan) == [0, 0]
+    batch.tick()
+    expect batch.failed_step() == "Cut"
+
+    Machines.is_jammed = false
+    for step in ["cut", " Cut"] { expect batch.retry(step) fails NothingToRetry { step } }
+    batch.retry("Cut")
+    expect Machines.operated == ["Cut", "Cut", "cut"] and batch.is_finished()
+  })
+}
+
 test "an action that's interrupted isn't done, and the next one doesn't run" {
   runs.keeping(() => {
     var actions = Actions.new()

@@ -63,6 +63,21 @@ test "a confirmation runs the timed step that's then due" {
   })
 }
 
+test "a reading that's fed in while a step is in doubt isn't kept for the step after it" {
+  runs.keeping(() => {
+    vat.die_in_cut()
+    var batch = resume_at(100)
+    batch.feed_ph(5.9)
+    batch.confirm("cut", minute(91))
+    batch.tick()
+    expect Machines.operated == ["rennet", "cut"]
+    expect statuses(batch) == [:done, :done, :waiting] and minutes(batch) == [50, 91, 151]
+
+    batch.feed_ph(6.1)
+    expect Machines.operated == ["rennet", "cut", "drain"]
+  })
+}
+
 test "a step that was retried can't have finished before the retry" {
   runs.keeping(() => {
     die_in_rennet()

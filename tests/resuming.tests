@@ -1,10 +1,10 @@
 // What a batch is like after a restart.
 
-import cheesemake { Batch, BatchClock, Board, DamagedRecord, Probe, Recipe, Records }
+import cheesemake { Batch, BatchClock, Board, ClockBehind, DamagedRecord, Probe, Recipe, Records }
 import runs
 import sim
 import tasks
-import ./vat { FakeMachines, Machines, actions_except, die_in_action, die_in_rennet }
+import ./vat { FakeMachines, Machines, actions_except, die_in_action, die_in_cut, die_in_rennet }
 import ./vat { minute, minutes, resume_at, shifts, start, start_to_rennet, statuses, tick_at }
 
 with cheesemake, Machines = FakeMachines {}
@@ -117,6 +117,58 @@ test "a step in doubt is retried with no new reading, and can be left in doubt a
   })
 }
 
+test "a step in doubt whose retry fails has failed, and stays so after another restart" {
+  runs.keeping(() => {
+    die_in_cut()
+    var batch = resume_at(100)
+    expect batch.step_in_doubt() == "cut"
+
+    Machines.jam = "jam"
+    batch.retry("cut")
+    expect batch.failed_step() == "cut"
+    expect batch.confirm("cut") fails :not_in_doubt("cut")
+
+    Board.alerts.clear()
+    batch = resume_at(102)
+    expect statuses(batch) == [:done, :failed("jam"), :upcoming] and minutes(batch)[2] == 162
+    expect Board.alerts == [:action_failed("cut", "jam")]
+  })
+}
+
+test "a probe that's still silent is reported again after a restart, at the first poll" {
+  runs.keeping(() => {
+    var batch = start(actions_except(), vat.recipe_without_stir)
+    BatchClock.time = minute(10)
+    for _ in 0..2 { batch.poll() }
+    expect Board.alerts == [:probe_silent("rennet")]
+
+    batch = resume_at(20)
+    expect Board.alerts.size == 1
+    for _ in 0..2 { batch.poll() }
+    expect Board.alerts == [:probe_silent("rennet"), :probe_silent("rennet")]
+    expect statuses(batch)[0] == :waiting and minutes(batch)[0] == 60
+  })
+}
+
+test "a step that failed saves held back is still waiting, and they're reported again" {
+  runs.keeping(() => {
+    var batch = start_to_rennet(actions_except(), vat.recipe_without_stir)
+    Records.failure = "disk full"
+    for _ in 0..2 { tick_at(edit batch, 90) }
+    expect Machines.operated == ["rennet"] and Board.alerts == [:save_failed("disk full")]
+
+    batch = resume_at(92)
+    expect statuses(batch)[1] == :waiting and batch.step_in_doubt() is none
+    for _ in 0..2 { batch.tick() }
+    expect Machines.operated == ["rennet"]
+    expect Board.alerts == [:save_failed("disk full"), :save_failed("disk full")]
+
+    Records.failure = none
+    tick_at(edit batch, 93)
+    expect Machines.operated == ["rennet", "cut"]
+  })
+}
+
 test "a step whose end wasn't saved is in doubt, unless a later tick saved it" {
   runs.keeping(() => {
     var actions = actions_except("cut")
@@ -155,5 +207,16 @@ test "a damaged record or a missing action is refused, and nothing happens" {
     expect Board.plans == [] and Board.alerts == []
     expect Records.saved.size == 3 and Machines.operated == ["rennet"]
     expect "{DamagedRecord { reason: "it's empty" }}" == "the batch's record is damaged: it's empty"
+  })
+}
+
+test "a refusal names a damaged record first, then a missing action, then the clock" {
+  runs.keeping(() => {
+    _ = start_to_rennet(actions_except(), vat.recipe_without_stir)
+    BatchClock.time = minute(49)
+    (record, no_drain) = (Records.saved[2], actions_except("drain"))
+    expect Batch.resume("{record}x", no_drain, Records.save) fails DamagedRecord { .. }
+    expect Batch.resume(record, no_drain, Records.save) fails :missing("drain")
+    expect Batch.resume(record, actions_except(), Records.save) fails ClockBehind { .. }
   })
 }

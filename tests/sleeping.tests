@@ -87,6 +87,37 @@ test "two restarts keep a gap, if the computer slept during the batch" {
   }
 }
 
+test "a correction after a sleep is on the plan's clock, and a restart keeps it" {
+  corrected = """
+    0:33  rennet  27 min early  done
+    1:13  cut     27 min early  waiting
+    2:13  drain   27 min early  upcoming, at pH 6.10
+    """
+
+  Clock.jump_after(10m, 25m)
+  with BatchClock = SteadyClock.new() {
+    runs.keeping(() => {
+      var batch = start(vat.recipe_without_stir)
+      wait_until(9, 50)
+      batch.feed_ph(6.5)
+      expect "{batch.plan}".starts_with("0:25  rennet")
+
+      wait_until(10, 0)
+      batch.correct("rennet", batch.plan.rows[0].at + 8m)
+      expect "{batch.plan}" == corrected
+    })
+  }
+
+  wait_until(10, 2)
+  with BatchClock = SteadyClock.new() {
+    runs.keeping(() => {
+      var batch = resume()
+      expect "{batch.plan}" == corrected
+      expect not is_cut_at(edit batch, 10, 37) and is_cut_at(edit batch, 10, 39)
+    })
+  }
+}
+
 test "setting the time forward doesn't count toward a gap, while the controller runs" {
   Clock.jump_after(1h, 3h)
   with BatchClock = SteadyClock.new() {

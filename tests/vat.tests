@@ -9,6 +9,12 @@ pub const recipe = """
   drain: at pH 6.1, expected after 1h
   """
 
+pub const recipe_without_stir = """
+  rennet: at pH 6.5, expected after 1h
+  cut: after 40m
+  drain: at pH 6.1, expected after 1h
+  """
+
 pub port Machines {
   operate(step: Str) fails ActionFailed
 }
@@ -38,9 +44,9 @@ with cheesemake, Machines = FakeMachines {}
 // It isn't the epoch, so that counting from there would show.
 pub fn minute(n: Int) -> Moment { Moment.from_seconds(1_800_000_000) + n * 1m }
 
-pub fn start(actions: Actions) -> Batch {
+pub fn start(actions: Actions, text: Str = recipe) -> Batch {
   BatchClock.time = minute(0)
-  Batch.start_saving(Recipe.parse(recipe), actions, Records.save)
+  Batch.start_saving(Recipe.parse(text), actions, Records.save)
 }
 
 pub fn tick_at(edit batch: Batch, now: Int) {
@@ -49,8 +55,8 @@ pub fn tick_at(edit batch: Batch, now: Int) {
 }
 
 // Starts a batch whose rennet goes in at 0:50.
-pub fn start_to_rennet(actions: Actions) -> Batch {
-  var batch = start(actions)
+pub fn start_to_rennet(actions: Actions, text: Str = recipe) -> Batch {
+  var batch = start(actions, text)
   BatchClock.time = minute(50)
   batch.feed_ph(6.5)
   batch
@@ -74,6 +80,12 @@ pub fn die_in_rennet() {
   var batch = start(actions_except())
   BatchClock.time = minute(50)
   die_in_action(() => batch.feed_ph(6.5))
+}
+
+// Leaves the record of a batch with no stir, whose controller died in the cut's action, at 1:30.
+pub fn die_in_cut() {
+  var batch = start_to_rennet(actions_except(), recipe_without_stir)
+  die_in_action(() => tick_at(edit batch, 90))
 }
 
 pub fn minutes(batch: Batch) -> List<Int> { batch.plan.rows.map(row => (row.at - minute(0)) / 1m) }
