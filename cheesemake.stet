@@ -4,6 +4,8 @@ pub module
 
 must only panic explicitly
 
+part boards, clocks, probes
+
 import tasks
 import ./cleanups
 import ./plans
@@ -36,64 +38,6 @@ pub type DamagedRecord = records.DamagedRecord
 pub type ClockBehind = schedules.ClockBehind
 pub type BadConfirmation = schedules.BadConfirmation
 pub type BadCorrection = schedules.BadCorrection
-
-pub port BatchClock {
-  // The time that batches run by. It mustn't jump, since a jump forward would cut a wait short.
-  now() -> Moment
-
-  // The time that records go by, which is what the next controller's clock would say now.
-  wall() -> Moment
-}
-
-// The real clock. It reads the wall clock once and counts from there, so that neither sleep nor
-// correcting the computer's time affects a running batch.
-pub type SteadyClock { start: Moment, monotonic: MonotonicTime }
-
-pub fn SteadyClock.new() -> SteadyClock uses Clock {
-  SteadyClock { start: Clock.now(), monotonic: Clock.monotonic() }
-}
-
-pub SteadyClock is BatchClock {
-  fn now(self) -> Moment uses Clock { @start + (Clock.monotonic() - @monotonic) }
-  fn wall(self) -> Moment uses Clock { Clock.now() }
-}
-
-const probe_limit = 5s
-
-// The pH probe in a batch's vat. One that's unplugged or out of the curd must say :no_reading,
-// since a made-up low number would fire a step.
-pub port Probe {
-  measure() within probe_limit -> ph(Ph) | no_reading
-}
-
-// What the maker watches. Its operations can't wait, so that a display can't hold up a step.
-pub port Board {
-  // Called when a batch starts or resumes, and whenever its plan changes.
-  show(plan: Plan)
-
-  // Called when the batch can't go on without someone's help.
-  alert(alert: Alert)
-}
-
-pub type Alert =
-  | action_failed(step: Text, reason: Text)
-  | probe_silent(step: Text)
-  | save_failed(reason: Text)
-  | step_in_doubt(step: Text, began: Moment, batch_started: Moment)
-
-Alert is Shown {
-  fn text(self) -> Text {
-    match self {
-      :action_failed(step, reason) => "\"{step}\" failed: {reason}"
-      :probe_silent(step) => "\"{step}\" is waiting for a pH, but the probe gives no reading"
-      :save_failed(reason) => "no step will begin until the batch can be saved: {reason}"
-      :step_in_doubt(step, began, batch_started) => {
-        at = plans.hours_and_minutes(began - batch_started)
-        "\"{step}\" is in doubt: it began at {at}, and may not have finished"
-      }
-    }
-  }
-}
 
 // One run of a recipe. It's unique because a copy would run the remaining actions a second time.
 pub unique type Batch {
@@ -416,16 +360,6 @@ pub fn Batch.resume(record: Str, actions: Actions, take save: Save) -> Batch
   Batch { schedule, actions: in_order, saving: Saving { saver: Saver.new(save) }, plan }
 }
 
-// Tells the maker if the current step has failed or is in doubt.
-fn report(schedule: Schedule) {
-  step = schedule.steps.get(schedule.completed_at.size) else return
-  match schedule.activity {
-    :failed(reason) => Board.alert(:action_failed(step.name, reason))
-    :in_doubt(began) => Board.alert(:step_in_doubt(step.name, began, schedule.started))
-    :waiting | :running => {}
-  }
-}
-
 // Whether it saves in the way that it was given, and has shown its plan.
 spec fn Batch.is_set_up(self, save: Save) -> Bool {
   @saving.saver is some(saver)
@@ -514,31 +448,6 @@ pub fn Batch.poll(edit self) uses BatchClock, Board, Clock, Probe, tasks {
       @tick()
     }
   }
-}
-
-// A driver can outlast its limit, or be cut short as cleanup work, and still seem to have answered.
-fn read_probe() -> Probe.measure {
-  // A reading is the probe's own, and is dropped only if it was late or may have been cut short.
-  claim if result is :ph(ph) { last Probe.measure returned :ph(ph) }
-  claim last Probe.measure returned answer and result == answer
-    or cleanups.are_out_of_time returned true
-    or any Clock.monotonic returned start {
-      any Clock.monotonic returned end { end - start > 5s }
-    }
-
-  asked = Clock.monotonic()
-  answer = Probe.measure()
-  if Clock.monotonic() - asked <= probe_limit and not cleanups.are_out_of_time() { return answer }
-  match answer {
-    :ph(ph) => :cut_short(:ph(ph))
-    :no_reading => :cut_short(:no_reading)
-    :cut_short(_) | :timed_out | :canceled | :malformed => answer
-  }
-}
-
-// A deadline doesn't count, or one that's shorter than the probe's limit would hide a hung probe.
-fn is_stopping() -> Bool {
-  tasks.cancel_reason() is some(reason) and reason is not :timed_out
 }
 
 pub data NothingToRetry { step: Text }
