@@ -5,7 +5,7 @@ pub module
 must only panic explicitly
 
 part boards, clocks, probes
-part batch/specs
+part batch/saving, batch/specs
 
 import tasks
 import ./cleanups
@@ -301,13 +301,6 @@ pub fn Batch.is_finished(self) -> Bool {
   @schedule.is_finished()
 }
 
-// Whether an outcome is still to be saved. If so, keep ticking, even once the batch has finished.
-pub fn Batch.needs_saving(self) -> Bool {
-  claim result == @saving.is_behind
-
-  @saving.is_behind
-}
-
 // Reads the clock, and runs the timed steps that are due.
 pub fn Batch.tick(edit self) uses BatchClock, Board, tasks {
   claim before perform(index, _) { (old self).ph_allows(index, none) }
@@ -584,13 +577,6 @@ fn Batch.show_plan(edit self) {
   @plan = plan
 }
 
-// Saves the outcome that's owed, if there is one. A save may be slow, so the maker sees it first.
-fn Batch.save_outcome(edit self) {
-  if not @saving.is_behind { return }
-  @show_plan()
-  _ = @saving.save(@schedule)
-}
-
 fn perform(index: Size, actions: StepActions, began: Moment) -> Outcome {
   require index < actions.size()
 
@@ -608,37 +594,4 @@ fn perform(index: Size, actions: StepActions, began: Moment) -> Outcome {
     :finished => :succeeded
     :maybe_cut_short => :in_doubt(began)
   }
-}
-
-// Keeps a batch's record up to date. With no saver, it does nothing.
-type Saving {
-  saver: Saver? = none,
-  is_behind: Bool = false,   // An outcome hasn't been saved yet.
-  is_failing: Bool = false,  // The last save failed, and the maker has been told.
-}
-
-// If the cue would begin a step, first saves a record that says it has, and returns whether that
-// worked. So a restart never finds a step waiting whose action has been called.
-fn Saving.allows_begin(edit self, schedule: Schedule, cue: Cue) -> Bool {
-  if @saver is none or not schedule.is_ready(cue) { return true }
-  var begun = copy schedule
-  _ = begun.begin(cue)
-  @save(begun)
-}
-
-fn Saving.note_outcome(edit self) { @is_behind = @saver is not none }
-
-fn Saving.save(edit self, schedule: Schedule) -> Bool {
-  claim before Saver.save(_, _, now, wall) { were_read(now, wall) }
-
-  saver = @saver else return true
-  saver.save(schedule, BatchClock.now(), BatchClock.wall()) catch failure {
-    if not @is_failing { Board.alert(:save_failed(failure.reason)) }
-    @is_failing = true
-    return false
-  }
-
-  @is_behind = false
-  @is_failing = false
-  true
 }
