@@ -5,7 +5,7 @@ pub module
 must only panic explicitly
 
 part boards, clocks, probes
-part batch/saving, batch/specs
+part batch/starting, batch/running, batch/saving, batch/specs
 
 import tasks
 import ./cleanups
@@ -185,182 +185,6 @@ claim never uses Schedule.end except [Batch.advance]
 claim never uses Schedule.set_time except [Batch.advance]
 claim never uses Batch.advance except [Batch.tick, Batch.feed_ph, Batch.retry, Batch.confirm]
 
-// Starts the first step's wait, and shows the plan. No action runs until the next call.
-pub fn Batch.start(recipe: Recipe, actions: Actions) -> Batch fails BadActions
-    uses BatchClock, Board {
-  claim perform never called
-
-  // The batch is at the recipe's first step, and the first gap counts from the clock's time.
-  claim if succeeds {
-    any BatchClock.now returned time { identical(result.schedule, Schedule.new(recipe, time)) }
-  }
-
-  // It's refused only if a step has no action, and it has the actions that it was given.
-  claim succeeds == every step in recipe.steps { actions.has(step.name) }
-  claim if succeeds {
-    identical(result.actions, StepActions.new(recipe.steps, actions))
-  }
-
-  claim if succeeds {
-    result.plan == plans.of(result.schedule) and was_shown_last(result.plan)
-  }
-
-  claim if succeeds { result.saving.saver is none }
-
-  in_order = StepActions.new(recipe.steps, actions)
-  schedule = Schedule.new(recipe, BatchClock.now())
-  plan = plans.of(schedule)
-  Board.show(plan)
-  Batch { schedule, actions: in_order, plan }
-}
-
-// Starts a batch that can survive a restart. It gives `save` its record now, before each action is
-// called, after it ends, and after a confirmation or a correction. It's refused if the first save
-// fails.
-pub fn Batch.start_saving(recipe: Recipe, actions: Actions, take save: Save) -> Batch
-    fails BadActions | SaveFailed uses BatchClock, Board, tasks {
-  claim perform never called
-  claim succeeds
-    == (every step in recipe.steps { actions.has(step.name) } and Saver.save never failed)
-
-  claim if succeeds {
-    any BatchClock.now returned time { identical(result.schedule, Schedule.new(recipe, time)) }
-      and last Saver.save(_, saved) returned _
-      and saved == result.schedule
-  }
-
-  claim if succeeds {
-    identical(result.actions, StepActions.new(recipe.steps, actions))
-  }
-
-  claim before Saver.save(_, _, now, wall) { were_read(now, wall) }
-  claim if succeeds { result.is_set_up(save) } else { Board.show never called }
-
-  in_order = StepActions.new(recipe.steps, actions)
-  schedule = Schedule.new(recipe, BatchClock.now())
-  saver = Saver.new(save)
-  saver.save(schedule, BatchClock.now(), BatchClock.wall())
-  plan = plans.of(schedule)
-  Board.show(plan)
-  Batch { schedule, actions: in_order, saving: Saving { saver }, plan }
-}
-
-// Carries on from a batch's latest record, and goes on saving. It shows the plan, and reports a
-// step that has failed or is in doubt. No action runs until the next call. It's refused if the
-// clock is earlier than when the record was saved.
-pub fn Batch.resume(record: Str, actions: Actions, take save: Save) -> Batch
-    fails DamagedRecord | BadActions | ClockBehind uses BatchClock, Board {
-  claim perform never called and Saver.save never called
-  claim before records.read(text) { text == record }
-  claim succeeds == any records.read returned saved {
-    every step in saved.steps { actions.has(step.name) }
-      and any BatchClock.wall returned wall { saved.now <= wall }
-  }
-
-  // The record is resumed by the wall clock, and all its times are then put on the batch's.
-  claim before Schedule.shifted(resumed, _) {
-    any records.read returned saved {
-      any BatchClock.wall returned wall { resumed.is_resumed(saved, wall) }
-    }
-  }
-
-  claim if succeeds {
-    any Schedule.shifted returned shifted { result.schedule == shifted }
-  }
-
-  // It carries on at the clock's time. If it stood still, a step would be recorded before its real
-  // time, and a later restart would cut the next gap short.
-  claim if succeeds {
-    any BatchClock.now returned time { result.schedule.now == time }
-  }
-
-  claim if succeeds {
-    identical(result.actions, StepActions.new(result.schedule.steps, actions))
-  }
-
-  claim if succeeds { result.is_set_up(save) and is_reported(result.schedule) }
-  claim if fails { Board.show never called and Board.alert never called }
-
-  var schedule = records.read(record)
-  in_order = StepActions.new(schedule.steps, actions)
-
-  // A save reads the two clocks in the other order, so the time between can only lengthen a gap.
-  wall = BatchClock.wall()
-  schedule.resume(wall)
-  schedule = schedule.shifted(BatchClock.now() - wall)
-
-  plan = plans.of(schedule)
-  Board.show(plan)
-  report(schedule)
-  Batch { schedule, actions: in_order, saving: Saving { saver: Saver.new(save) }, plan }
-}
-
-pub fn Batch.is_finished(self) -> Bool {
-  claim result == (@done_count() == @schedule.steps.size)
-
-  @schedule.is_finished()
-}
-
-// Reads the clock, and runs the timed steps that are due.
-pub fn Batch.tick(edit self) uses BatchClock, Board, tasks {
-  claim before perform(index, _) { (old self).ph_allows(index, none) }
-  claim @has_caught_up()
-
-  @advance(:tick)
-}
-
-// Does what `tick` does, with a pH that was just measured. The reading only counts for the step
-// that's waiting now, since a later step needs one from after its predecessor's action.
-pub fn Batch.feed_ph(edit self, ph: Ph) uses BatchClock, Board, tasks {
-  claim before perform(index, _) { (old self).ph_allows(index, ph) }
-  claim if (old @schedule).should_begin(:reading(ph)) {
-    perform((old self).done_count()) called or was_held_back()
-  }
-
-  claim @has_caught_up()
-
-  @advance(:reading(ph))
-}
-
-// Feeds in the probe's reading if a step is waiting for one, and otherwise ticks. A controller can
-// call just this, every second or so.
-pub fn Batch.poll(edit self) uses BatchClock, Board, Clock, Probe, tasks {
-  // A pH step fires only on a whole reading that this call took, and such a reading isn't missed.
-  claim before perform(index, _) {
-    (old self).ph_allows(index, none)
-      or last read_probe returned :ph(ph) and (old self).ph_allows(index, ph)
-  }
-
-  claim (Probe.measure called) == ((old @schedule).step_waiting_for_ph() is not none)
-  claim after read_probe returned answer {
-    if answer is :ph(ph) and (old @schedule).should_begin(:reading(ph)) {
-      @done_count() > (old self).done_count()
-        or @schedule.activity is :failed(_) | :in_doubt(_)
-        or was_held_back()
-    }
-  }
-
-  claim @has_caught_up()
-
-  // A probe that hangs mustn't delay a timed step.
-  step = @schedule.step_waiting_for_ph() else return @tick()
-
-  match read_probe() {
-    :ph(ph) => {
-      @silence_reported_for = none
-      @feed_ph(ph)
-    }
-    // The controller is stopping, and the probe isn't at fault.
-    :canceled => @tick()
-    :cut_short(_) if is_stopping() => @tick()
-    :no_reading | :cut_short(_) | :timed_out | :malformed => {
-      if @silence_reported_for != step { Board.alert(:probe_silent(step)) }
-      @silence_reported_for = step
-      @tick()
-    }
-  }
-}
-
 pub data NothingToRetry { step: Text }
 
 NothingToRetry is Shown {
@@ -489,109 +313,4 @@ pub fn Batch.step_in_doubt(self) -> Text? {
 
   if @schedule.activity is not :in_doubt(_) { return none }
   @schedule.steps[@schedule.completed_at.size].name
-}
-
-// Runs steps until it comes to one that isn't ready.
-fn Batch.advance(edit self, first_cue: Cue) {
-  proved require if first_cue is :retry(_) { @schedule.should_begin(first_cue) }
-  spec first = old @schedule.completed_at.size
-
-  // An action runs only when the schedule has just begun its step.
-  claim before perform(index, _) { last Schedule.begin returned some(begun) and begun == index }
-
-  // An action that has failed or is in doubt runs only for a retry.
-  claim before perform(_, _) { old @schedule.activity is :waiting or first_cue is :retry(_) }
-
-  // The schedule is given the clock's times, and the cue counts only for the first step.
-  claim before Schedule.set_time(_, given) {
-    any BatchClock.now returned time { time == given }
-  }
-
-  claim before perform(index, _) {
-    (old self).ph_allows(index, none)
-      or index == first and match first_cue {
-        :tick => false
-        :reading(ph) => (old self).ph_allows(index, ph)
-        :retry(_) => true
-      }
-  }
-
-  // A step that's ready is run, and the call doesn't end while a timed step is due.
-  claim if (old @schedule).should_begin(first_cue) { perform(first) called or was_held_back() }
-  claim @has_caught_up()
-
-  // The maker sees the revised plan before each action, which may take minutes.
-  claim before perform(index, _) {
-    if Board.show called {
-      last Board.show(shown) returned _ and shows_running(shown, index)
-    } else {
-      shows_running(old @plan, index)
-    }
-  }
-
-  var cue = first_cue
-  @schedule.set_time(BatchClock.now())
-  @save_outcome()
-  while @saving.allows_begin(@schedule, cue) and @schedule.begin(cue) is some(index) {
-    invariant if perform called {
-      cue is :tick
-    } else {
-      cue == first_cue
-        and @schedule.activity == old @schedule.activity
-        and @schedule.completed_at.size == first
-    }
-
-    invariant if perform called { old @schedule.activity is :waiting or first_cue is :retry(_) }
-    invariant every perform(earlier, _) returned outcome { @records(earlier, outcome) }
-
-    // The prover can find these by itself, but only after a long search.
-    invariant is_on_board(@plan, old @plan)
-    invariant if perform called {
-      perform(first) called
-    } else {
-      @schedule.now >= old @schedule.now
-    }
-
-    // Each pass completes a step, or leaves one failed or in doubt.
-    decreases @schedule.steps.size
-      - @schedule.completed_at.size
-      + if @schedule.should_begin(cue) or @schedule.activity is :waiting | :running { 1 } else { 0 }
-
-    @show_plan()
-    outcome = perform(index, @actions, @schedule.now)
-    @schedule.set_time(BatchClock.now())
-    @schedule.end(outcome)
-    report(@schedule)
-    @saving.note_outcome()
-    @save_outcome()
-    cue = :tick
-  }
-
-  @show_plan()
-}
-
-fn Batch.show_plan(edit self) {
-  plan = plans.of(@schedule)
-  if plan == @plan { return }
-  Board.show(plan)
-  @plan = plan
-}
-
-fn perform(index: Size, actions: StepActions, began: Moment) -> Outcome {
-  require index < actions.size()
-
-  // It runs that step's action once, and says truly how it ended.
-  claim StepActions.run.calls.size == 1
-  claim before StepActions.run(_, step) { step == index }
-  claim match result {
-    :succeeded => StepActions.run returned :finished
-    :in_doubt(since) => StepActions.run returned :maybe_cut_short and since == began
-    :failed(reason) => any StepActions.run failed failure { failure.reason == reason }
-  }
-
-  work = actions.run(index) catch failure { return :failed(failure.reason) }
-  match work {
-    :finished => :succeeded
-    :maybe_cut_short => :in_doubt(began)
-  }
 }
