@@ -147,13 +147,6 @@ fn Batch.advance(edit self, first_cue: Cue) {
   @show_plan()
 }
 
-fn Batch.show_plan(edit self) {
-  plan = plans.of(@schedule)
-  if plan == @plan { return }
-  Board.show(plan)
-  @plan = plan
-}
-
 fn perform(index: Size, actions: StepActions, began: Moment) -> Outcome {
   require index < actions.size()
 

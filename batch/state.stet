@@ -146,3 +146,11 @@ claim never uses Schedule.begin except [Batch.advance]
 claim never uses Schedule.end except [Batch.advance]
 claim never uses Schedule.set_time except [Batch.advance]
 claim never uses Batch.advance except [Batch.tick, Batch.feed_ph, Batch.retry, Batch.confirm]
+
+// Brings the plan up to date, and shows it if it has changed.
+fn Batch.show_plan(edit self) {
+  plan = plans.of(@schedule)
+  if plan == @plan { return }
+  Board.show(plan)
+  @plan = plan
+}
