@@ -80,31 +80,31 @@ pub fn Schedule.set_time(edit self, now: Moment) {
   @now = max(@now, now)
 }
 
-// The same schedule, by a clock that's this much further ahead.
-pub fn Schedule.shifted(take self, by: Duration) -> Schedule {
-  claim result.is_shifted(old self, by)
+// The same schedule, as timed by a clock that's `offset` ahead of its own.
+pub fn Schedule.on_other_clock(take self, offset: Duration) -> Schedule {
+  claim result.is_on_other_clock(old self, offset)
 
-  if @started + by - @started != by or @now + by - @now != by {
+  if @started + offset - @started != offset or @now + offset - @now != offset {
     panic("a batch's times fit in a Moment on either clock")
   }
 
   Schedule {
     steps: @steps,
-    started: @started + by,
-    now: @now + by,
-    completed_at: @completed_at.map(at => at + by),
-    activity: if @activity is :in_doubt(began) { :in_doubt(began + by) } else { @activity },
+    started: @started + offset,
+    now: @now + offset,
+    completed_at: @completed_at.map(at => at + offset),
+    activity: if @activity is :in_doubt(began) { :in_doubt(began + offset) } else { @activity },
   }
 }
 
-pub spec fn Schedule.is_shifted(self, earlier: Schedule, by: Duration) -> Bool {
+pub spec fn Schedule.is_on_other_clock(self, earlier: Schedule, offset: Duration) -> Bool {
   @steps == earlier.steps
-    and @started - earlier.started == by
-    and @now - earlier.now == by
+    and @started - earlier.started == offset
+    and @now - earlier.now == offset
     and @completed_at.size == earlier.completed_at.size
-    and every index, at in @completed_at { at - earlier.completed_at[index] == by }
+    and every index, at in @completed_at { at - earlier.completed_at[index] == offset }
     and if earlier.activity is :in_doubt(began) {
-      @activity is :in_doubt(since) and since - began == by
+      @activity is :in_doubt(since) and since - began == offset
     } else {
       @activity == earlier.activity
     }
@@ -113,9 +113,9 @@ pub spec fn Schedule.is_shifted(self, earlier: Schedule, by: Duration) -> Bool {
 // What to save when the batch's clock says `now`, and the wall clock says `wall`. A record goes by
 // the wall clock, since that's the only one that outlasts a restart.
 pub fn Schedule.for_record(self, now: Moment, wall: Moment) -> Schedule {
-  claim result.is_shifted(Schedule { ..self, now: max(@now, now) }, wall - now)
+  claim result.is_on_other_clock(Schedule { ..self, now: max(@now, now) }, wall - now)
 
-  Schedule { ..self, now: max(@now, now) }.shifted(wall - now)
+  Schedule { ..self, now: max(@now, now) }.on_other_clock(wall - now)
 }
 
 pub data ClockBehind { clock: Moment, saved: Moment }
@@ -126,10 +126,11 @@ ClockBehind is Shown {
   }
 }
 
-// Carries on from a schedule that was saved. A running step was saved just as it began.
-pub fn Schedule.resume(edit self, now: Moment) fails ClockBehind {
-  claim fails == (now < old @now)
-  claim if succeeds { @is_resumed(old self, now) } else { identical(self, old self) }
+// Carries on from a record's schedule, whose times are all by the wall clock. A running step was
+// saved just as it began.
+pub fn Schedule.resume(edit self, wall: Moment) fails ClockBehind {
+  claim fails == (wall < old @now)
+  claim if succeeds { @is_resumed(old self, wall) } else { identical(self, old self) }
 
   // A step whose action may have been called is neither done nor begun again, unless it's retried.
   claim @completed_at == old @completed_at
@@ -137,17 +138,17 @@ pub fn Schedule.resume(edit self, now: Moment) fails ClockBehind {
     every cue: Cue { cue is :retry(_) or not @should_begin(cue) }
   }
 
-  if now < @now { fail ClockBehind { clock: now, saved: @now } }
+  if wall < @now { fail ClockBehind { clock: wall, saved: @now } }
   if @activity is :running { @activity = :in_doubt(@now) }
-  @now = now
+  @now = wall
 }
 
-pub spec fn Schedule.is_resumed(self, saved: Schedule, clock: Moment) -> Bool {
+pub spec fn Schedule.is_resumed(self, saved: Schedule, wall: Moment) -> Bool {
   @steps == saved.steps
     and @started == saved.started
     and @completed_at == saved.completed_at
-    and saved.now <= clock
-    and @now == clock
+    and saved.now <= wall
+    and @now == wall
     and if saved.activity is :running {
       @activity == :in_doubt(saved.now)
     } else {
@@ -168,7 +169,7 @@ pub proof fn restart_counts_wall_time(
 ) {
   require before.now <= saved_now
   require resumed.is_resumed(before.for_record(saved_now, saved_wall), wall)
-  require after.is_shifted(resumed, now - wall)
+  require after.is_on_other_clock(resumed, now - wall)
 
   claim after.now == now
     and (now - after.started) - (saved_now - before.started) == wall - saved_wall

@@ -6,7 +6,9 @@ import tasks
 import ./cleanups
 import ./recipes { Step }
 
-// Does a step's work. The step is complete when its action returns without having been interrupted.
+// Does a step's work. The step is done when its action returns, with two exceptions. It has failed
+// if a cancel or a deadline cut one of the action's waits short. Otherwise, it's in doubt if the
+// action returned 5 seconds or more after one.
 pub type Action = later fn() fails ActionFailed
 pub data ActionFailed { reason: Text }
 

@@ -94,7 +94,7 @@ pub fn Batch.confirm(edit self, step: Str, finished: Moment? = none) fails BadCo
   claim if succeeds { @has_caught_up() and @plan == plans.of(@schedule) }
 
   @schedule.confirm(step, finished, BatchClock.now())
-  @saving.note_outcome()
+  @saving.mark_owed()
   @advance(:tick)
 }
 
@@ -119,7 +119,7 @@ pub fn Batch.correct(edit self, step: Str, finished: Moment) fails BadCorrection
 
   // A batch that saves tries once, and its record has the correction and loses nothing else.
   claim if succeeds and old @saving.saver is not none {
-    Saver.save.calls.size == 1 and @saving.is_behind == (Saver.save failed _)
+    Saver.save.calls.size == 1 and @saving.is_owed == (Saver.save failed _)
   }
 
   claim before Saver.save(_, saved) {
@@ -128,6 +128,6 @@ pub fn Batch.correct(edit self, step: Str, finished: Moment) fails BadCorrection
 
   @schedule.correct(step, finished, BatchClock.now())
   @show_plan()
-  @saving.note_outcome()
-  @save_outcome()
+  @saving.mark_owed()
+  @save_if_owed()
 }

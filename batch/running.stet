@@ -108,8 +108,8 @@ fn Batch.advance(edit self, first_cue: Cue) {
 
   var cue = first_cue
   @schedule.set_time(BatchClock.now())
-  @save_outcome()
-  while @saving.allows_begin(@schedule, cue) and @schedule.begin(cue) is some(index) {
+  @save_if_owed()
+  while @saving.try_save_before_step(@schedule, cue) and @schedule.begin(cue) is some(index) {
     invariant if perform called {
       cue is :tick
     } else {
@@ -119,7 +119,9 @@ fn Batch.advance(edit self, first_cue: Cue) {
     }
 
     invariant if perform called { old @schedule.activity is :waiting or first_cue is :retry(_) }
-    invariant every perform(earlier, _) returned outcome { @records(earlier, outcome) }
+    invariant every perform(earlier, _) returned outcome {
+      has_outcome(@schedule, earlier, outcome)
+    }
 
     // The prover can find these by itself, but only after a long search.
     invariant is_on_board(@plan, old @plan)
@@ -139,8 +141,8 @@ fn Batch.advance(edit self, first_cue: Cue) {
     @schedule.set_time(BatchClock.now())
     @schedule.end(outcome)
     report(@schedule)
-    @saving.note_outcome()
-    @save_outcome()
+    @saving.mark_owed()
+    @save_if_owed()
     cue = :tick
   }
 

@@ -6,39 +6,41 @@
 
 part of cheesemake
 
-// Keeps a batch's record up to date. With no saver, it does nothing.
+// How a batch's saves are going. With no saver, it does nothing.
 type Saving {
   saver: Saver? = none,
-  is_behind: Bool = false,   // An outcome hasn't been saved yet.
+  is_owed: Bool = false,     // The record lacks an outcome, a confirmation or a correction.
   is_failing: Bool = false,  // The last save failed, and the maker has been told.
 }
 
-// If the cue would begin a step, first saves a record that says it has, and returns whether that
-// worked. So a restart never finds a step waiting whose action has been called.
-fn Saving.allows_begin(edit self, schedule: Schedule, cue: Cue) -> Bool {
+// If the cue would begin a step, saves a record that says it has, so that a restart never finds a
+// step waiting whose action has been called. Returns false only if that save failed.
+fn Saving.try_save_before_step(edit self, schedule: Schedule, cue: Cue) -> Bool {
   if @saver is none or not schedule.is_ready(cue) { return true }
   var begun = copy schedule
   _ = begun.begin(cue)
-  @save(begun)
+  @try_save(begun)
 }
 
-fn Saving.note_outcome(edit self) { @is_behind = @saver is not none }
+fn Saving.mark_owed(edit self) { @is_owed = @saver is not none }
 
-// Whether an outcome is still to be saved. If so, keep ticking, even once the batch has finished.
+// Whether an outcome, a confirmation or a correction is still to be saved. If so, keep ticking,
+// even once the batch has finished.
 pub fn Batch.needs_saving(self) -> Bool {
-  claim result == @saving.is_behind
+  claim result == @saving.is_owed
 
-  @saving.is_behind
+  @saving.is_owed
 }
 
-// Saves the outcome that's owed, if there is one. A save may be slow, so the maker sees it first.
-fn Batch.save_outcome(edit self) {
-  if not @saving.is_behind { return }
+// A save may be slow, so the maker is shown the change first.
+fn Batch.save_if_owed(edit self) {
+  if not @saving.is_owed { return }
   @show_plan()
-  _ = @saving.save(@schedule)
+  _ = @saving.try_save(@schedule)
 }
 
-fn Saving.save(edit self, schedule: Schedule) -> Bool {
+// Returns false if the save failed. The maker gets one alert, and no more until a save has worked.
+fn Saving.try_save(edit self, schedule: Schedule) -> Bool {
   claim before Saver.save(_, _, now, wall) { were_read(now, wall) }
 
   saver = @saver else return true
@@ -48,7 +50,7 @@ fn Saving.save(edit self, schedule: Schedule) -> Bool {
     return false
   }
 
-  @is_behind = false
+  @is_owed = false
   @is_failing = false
   true
 }

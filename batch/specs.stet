@@ -5,19 +5,13 @@ part of cheesemake
 
 spec fn Batch.done_count(self) -> Int { @schedule.completed_at.size }
 
-spec fn Batch.records(self, index: Int, outcome: Outcome) -> Bool {
+// Whether the schedule shows that this step's action ended in this way.
+spec fn has_outcome(schedule: Schedule, index: Int, outcome: Outcome) -> Bool {
   match outcome {
-    :succeeded => index < @done_count()
-    :failed(reason) => index == @done_count() and @schedule.activity == :failed(reason)
-    :in_doubt(began) => index == @done_count() and @schedule.activity == :in_doubt(began)
-  }
-}
-
-spec fn has_reached(saved: Schedule, index: Int, outcome: Outcome) -> Bool {
-  match outcome {
-    :succeeded => index < saved.completed_at.size
-    :failed(reason) => index == saved.completed_at.size and saved.activity == :failed(reason)
-    :in_doubt(began) => index == saved.completed_at.size and saved.activity == :in_doubt(began)
+    :succeeded => index < schedule.completed_at.size
+    :failed(reason) => index == schedule.completed_at.size and schedule.activity == :failed(reason)
+    :in_doubt(began) =>
+      index == schedule.completed_at.size and schedule.activity == :in_doubt(began)
   }
 }
 

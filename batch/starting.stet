@@ -75,14 +75,14 @@ pub fn Batch.resume(record: Str, actions: Actions, take save: Save) -> Batch
   }
 
   // The record is resumed by the wall clock, and all its times are then put on the batch's.
-  claim before Schedule.shifted(resumed, _) {
+  claim before Schedule.on_other_clock(resumed, _) {
     any records.read returned saved {
       any BatchClock.wall returned wall { resumed.is_resumed(saved, wall) }
     }
   }
 
   claim if succeeds {
-    any Schedule.shifted returned shifted { result.schedule == shifted }
+    any Schedule.on_other_clock returned converted { result.schedule == converted }
   }
 
   // It carries on at the clock's time. If it stood still, a step would be recorded before its real
@@ -104,7 +104,7 @@ pub fn Batch.resume(record: Str, actions: Actions, take save: Save) -> Batch
   // A save reads the two clocks in the other order, so the time between can only lengthen a gap.
   wall = BatchClock.wall()
   schedule.resume(wall)
-  schedule = schedule.shifted(BatchClock.now() - wall)
+  schedule = schedule.on_other_clock(BatchClock.now() - wall)
 
   plan = plans.of(schedule)
   Board.show(plan)

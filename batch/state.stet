@@ -13,8 +13,8 @@ pub unique type Batch {
 }
   claim @actions.size() == @schedule.steps.size
 
-  // No call changes the actions, where it saves, the recipe or which steps are done, and only a
-  // correction changes when they were.
+  // No call changes the actions, where it saves, the recipe or when it started. A step that's done
+  // stays done, and only a correction changes when it finished.
   claim every method {
     identical(@actions, old @actions)
       and identical(@saving.saver, old @saving.saver)
@@ -60,14 +60,14 @@ pub unique type Batch {
     every index in (old self).done_count()..@done_count() { perform(index) returned :succeeded }
   }
   claim every method {
-    every perform(index, _) returned outcome { @records(index, outcome) }
+    every perform(index, _) returned outcome { has_outcome(@schedule, index, outcome) }
   }
-  claim every method except [correct, show_plan, save_outcome] {
+  claim every method except [correct, show_plan, save_if_owed] {
     after perform(index, _) returned :failed(reason) {
       Board.alert(:action_failed(@schedule.steps[index].name, reason)) called
     }
   }
-  claim every method except [correct, show_plan, save_outcome] {
+  claim every method except [correct, show_plan, save_if_owed] {
     after perform(index, _) returned :in_doubt(began) {
       Board.alert(:step_in_doubt(@schedule.steps[index].name, began, @schedule.started)) called
     }
@@ -79,7 +79,7 @@ pub unique type Batch {
   }
 
   // The next gap counts from a time that was read after the action returned.
-  claim every method except [correct, show_plan, save_outcome] {
+  claim every method except [correct, show_plan, save_if_owed] {
     after perform(index, _) returned :succeeded {
       any BatchClock.now returned time { time <= @schedule.completed_at[index] }
     }
@@ -89,7 +89,7 @@ pub unique type Batch {
   claim every method { is_on_board(@plan, old @plan) }
 
   // It's up to date after each call. A call that's refused changes nothing.
-  claim every method except [retry, confirm, correct, save_outcome] { @plan == plans.of(@schedule) }
+  claim every method except [retry, confirm, correct, save_if_owed] { @plan == plans.of(@schedule) }
 
   // An action is called only while the last record says that it has begun.
   claim every method {
@@ -105,7 +105,7 @@ pub unique type Batch {
   claim every method except [correct] {
     before Saver.save(_, saved) {
       carries_on(saved, old @schedule)
-        and every perform(index, _) returned outcome { has_reached(saved, index, outcome) }
+        and every perform(index, _) returned outcome { has_outcome(saved, index, outcome) }
     }
   }
 
@@ -121,9 +121,9 @@ pub unique type Batch {
   // Each outcome is saved, or is still owed. Nothing else leaves the record behind.
   claim every method {
     @saving.saver is none
-      or @saving.is_behind
+      or @saving.is_owed
       or any Saver.save(_, saved) returned _ { has_same_progress(saved, @schedule) }
-      or not old @saving.is_behind and has_same_progress(old @schedule, @schedule)
+      or not old @saving.is_owed and has_same_progress(old @schedule, @schedule)
   }
 
   // A batch that has nowhere to save is never held back by a save.
@@ -141,7 +141,7 @@ claim never uses Schedule.resume except [Batch.resume]
 claim never uses Schedule.confirm except [Batch.confirm]
 claim never uses Schedule.correct except [Batch.correct]
 claim never uses Saver.save except [Batch.start_saving, Batch.advance, Batch.correct]
-claim never uses Saver.save except [Batch.start_saving, Saving.save]
+claim never uses Saver.save except [Batch.start_saving, Saving.try_save]
 claim never uses Schedule.begin except [Batch.advance]
 claim never uses Schedule.end except [Batch.advance]
 claim never uses Schedule.set_time except [Batch.advance]
