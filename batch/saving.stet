@@ -34,6 +34,8 @@ pub fn Batch.needs_saving(self) -> Bool {
 
 // A save may be slow, so the maker is shown the change first.
 fn Batch.save_if_owed(edit self) {
+  claim perform never called
+
   if not @saving.is_owed { return }
   @show_plan()
   _ = @saving.try_save(@schedule)

@@ -13,8 +13,11 @@ pub unique type Batch {
 }
   claim @actions.size() == @schedule.steps.size
 
+  // Each method that edits a batch has the claims below. `perform` is one run of a step's action,
+  // and `Saver.save` is one save. Where a method is left out, the comment says what covers it.
+
   // No call changes the actions, where it saves, the recipe or when it started. A step that's done
-  // stays done, and only a correction changes when it finished.
+  // stays done.
   claim every method {
     identical(@actions, old @actions)
       and identical(@saving.saver, old @saving.saver)
@@ -22,6 +25,9 @@ pub unique type Batch {
       and @schedule.started == old @schedule.started
       and @done_count() >= (old self).done_count()
   }
+
+  // A step that's done keeps its time. `correct` claims that it changes only the one that it's
+  // given.
   claim every method except [correct] {
     @schedule.completed_at[..(old self).done_count()] == old @schedule.completed_at
   }
@@ -34,7 +40,8 @@ pub unique type Batch {
   }
 
   // An action that has failed or is in doubt runs again only for a retry, and its step stays so
-  // until then. The exceptions for `confirm` and `correct` are covered by their own claims.
+  // until then. `retry` claims that it's refused unless it names that step. `confirm` claims that
+  // it marks a step in doubt as done, and runs only later actions.
   claim every pub method except [retry, confirm] {
     before perform(_, _) { old @schedule.activity is :waiting }
   }
@@ -47,20 +54,37 @@ pub unique type Batch {
     old @schedule.activity is :running or @schedule.activity is not :running
   }
 
-  // No action runs before the one ahead of it has succeeded.
+  // No action runs before the one ahead of it has succeeded, and no step is done, in the batch or
+  // in a record, unless its action has. `confirm` finishes one step without its action, so it makes
+  // these three claims itself, of the steps after that one.
   claim every method except [confirm] {
     before perform(index, _) {
       index == (old self).done_count() or perform(index - 1) returned :succeeded
     }
   }
-
-  // A step is done exactly when its action has succeeded, and any other outcome is kept and
-  // reported.
   claim every method except [confirm] {
     every index in (old self).done_count()..@done_count() { perform(index) returned :succeeded }
   }
+  claim every method except [confirm] {
+    before Saver.save(_, saved) {
+      every index in (old self).done_count()..saved.completed_at.size {
+        perform(index) returned :succeeded
+      }
+    }
+  }
+
+  // The batch keeps each action's outcome.
   claim every method {
     every perform(index, _) returned outcome { has_outcome(@schedule, index, outcome) }
+  }
+
+  // After a success, the next gap counts from a time that was read once the action had returned.
+  // Any other outcome is reported. The three methods that are left out claim `perform never called`
+  // instead, since the prover refuses an `after` about a call that a method can't make.
+  claim every method except [correct, show_plan, save_if_owed] {
+    after perform(index, _) returned :succeeded {
+      any BatchClock.now returned time { time <= @schedule.completed_at[index] }
+    }
   }
   claim every method except [correct, show_plan, save_if_owed] {
     after perform(index, _) returned :failed(reason) {
@@ -78,17 +102,12 @@ pub unique type Batch {
     @schedule.now == old @schedule.now or any BatchClock.now returned time { time == @schedule.now }
   }
 
-  // The next gap counts from a time that was read after the action returned.
-  claim every method except [correct, show_plan, save_if_owed] {
-    after perform(index, _) returned :succeeded {
-      any BatchClock.now returned time { time <= @schedule.completed_at[index] }
-    }
-  }
-
   // `plan` is the last one that the board was shown.
   claim every method { is_on_board(@plan, old @plan) }
 
-  // It's up to date after each call. A call that's refused changes nothing.
+  // It's up to date after each call. The three that can be refused claim this if they succeed, and
+  // otherwise that they change nothing. `save_if_owed` may do nothing, so it's left to its callers,
+  // `advance` and `correct`.
   claim every method except [retry, confirm, correct, save_if_owed] { @plan == plans.of(@schedule) }
 
   // An action is called only while the last record says that it has begun.
@@ -102,19 +121,11 @@ pub unique type Batch {
   }
 
   // No record loses progress, so a restart never finds a step waiting whose action was called.
+  // `correct` changes a time, and claims that its record is otherwise the same.
   claim every method except [correct] {
     before Saver.save(_, saved) {
       carries_on(saved, old @schedule)
         and every perform(index, _) returned outcome { has_outcome(saved, index, outcome) }
-    }
-  }
-
-  // No record has a step done whose action hasn't succeeded.
-  claim every method except [confirm] {
-    before Saver.save(_, saved) {
-      every index in (old self).done_count()..saved.completed_at.size {
-        perform(index) returned :succeeded
-      }
     }
   }
 
@@ -131,24 +142,30 @@ pub unique type Batch {
     before Saver.save(_, _) { old @saving.saver is not none }
   }
 
-// The claims above cover every action, since nothing but these methods may run one, begin or end a
-// step, or take a batch back to its start.
+// The claims above would mean little if other code could go around them. So there's one route to an
+// action, and each line here names the next link in it.
 claim never uses StepActions.run except [perform]
 claim never uses perform except [Batch.advance]
+claim never uses Batch.advance except [Batch.tick, Batch.feed_ph, Batch.retry, Batch.confirm]
+
+// There's one route to a save too, apart from a batch's first.
+claim never uses Saver.save except [Batch.start_saving, Saving.try_save]
+claim never uses Saving.try_save except [Batch.advance, Batch.correct]
+
+// A schedule is made, read from a record or changed only by the calls whose claims say how.
 claim never uses Schedule.new except [Batch.start, Batch.start_saving]
 claim never uses records.read except [Batch.resume]
 claim never uses Schedule.resume except [Batch.resume]
 claim never uses Schedule.confirm except [Batch.confirm]
 claim never uses Schedule.correct except [Batch.correct]
-claim never uses Saver.save except [Batch.start_saving, Batch.advance, Batch.correct]
-claim never uses Saver.save except [Batch.start_saving, Saving.try_save]
 claim never uses Schedule.begin except [Batch.advance]
 claim never uses Schedule.end except [Batch.advance]
 claim never uses Schedule.set_time except [Batch.advance]
-claim never uses Batch.advance except [Batch.tick, Batch.feed_ph, Batch.retry, Batch.confirm]
 
 // Brings the plan up to date, and shows it if it has changed.
 fn Batch.show_plan(edit self) {
+  claim perform never called
+
   plan = plans.of(@schedule)
   if plan == @plan { return }
   Board.show(plan)
