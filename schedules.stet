@@ -84,7 +84,9 @@ pub fn Schedule.set_time(edit self, now: Moment) {
 pub fn Schedule.on_other_clock(take self, offset: Duration) -> Schedule {
   claim result.is_on_other_clock(old self, offset)
 
-  if @started + offset - @started != offset or @now + offset - @now != offset {
+  // A time that didn't move the whole way would shorten a gap. All the others lie between these
+  // two.
+  if not can_move(@started, offset) or not can_move(@now, offset) {
     panic("a batch's times fit in a Moment on either clock")
   }
 
@@ -96,6 +98,9 @@ pub fn Schedule.on_other_clock(take self, offset: Duration) -> Schedule {
     activity: if @activity is :in_doubt(began) { :in_doubt(began + offset) } else { @activity },
   }
 }
+
+// A sum that would pass the first or the last Moment stops there, some 18,000 years from 1970.
+fn can_move(time: Moment, offset: Duration) -> Bool { (time + offset) - time == offset }
 
 pub spec fn Schedule.is_on_other_clock(self, earlier: Schedule, offset: Duration) -> Bool {
   @steps == earlier.steps
