@@ -10,11 +10,14 @@ pub port Probe {
   measure() within probe_limit -> ph(Ph) | no_reading
 }
 
-// A driver can outlast its limit, or be cut short as cleanup work, and still seem to have answered.
-fn read_probe() -> Probe.measure {
+// What came of asking the probe. It's `abandoned` if the controller stopped waiting for it, so that
+// the probe isn't at fault.
+type ProbeResult = ph(Ph) | silent | abandoned
+
+fn read_probe() -> ProbeResult {
   // A reading is the probe's own, and is dropped only if it was late or may have been cut short.
   claim if result is :ph(ph) { last Probe.measure returned :ph(ph) }
-  claim last Probe.measure returned answer and result == answer
+  claim last Probe.measure returned answer and is_result_of(result, answer)
     or cleanups.are_out_of_time returned true
     or any Clock.monotonic returned start {
       any Clock.monotonic returned end { end - start > 5s }
@@ -22,11 +25,16 @@ fn read_probe() -> Probe.measure {
 
   asked = Clock.monotonic()
   answer = Probe.measure()
-  if Clock.monotonic() - asked <= probe_limit and not cleanups.are_out_of_time() { return answer }
+
+  // A driver can outlast its limit, or be cut short as cleanup work, and still seem to have
+  // answered.
+  is_in_time = Clock.monotonic() - asked <= probe_limit and not cleanups.are_out_of_time()
   match answer {
-    :ph(ph) => :cut_short(:ph(ph))
-    :no_reading => :cut_short(:no_reading)
-    :cut_short(_) | :timed_out | :canceled | :malformed => answer
+    :ph(ph) if is_in_time => :ph(ph)
+    :no_reading if is_in_time => :silent
+    :ph(_) | :no_reading | :cut_short(_) => if is_stopping() { :abandoned } else { :silent }
+    :timed_out | :malformed => :silent
+    :canceled => :abandoned
   }
 }
 

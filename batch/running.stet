@@ -51,10 +51,8 @@ pub fn Batch.poll(edit self) uses BatchClock, Board, Clock, Probe, tasks {
       @silence_reported_for = none
       @feed_ph(ph)
     }
-    // The controller is stopping, and the probe isn't at fault.
-    :canceled => @tick()
-    :cut_short(_) if is_stopping() => @tick()
-    :no_reading | :cut_short(_) | :timed_out | :malformed => {
+    :abandoned => @tick()
+    :silent => {
       if @silence_reported_for != step { Board.alert(:probe_silent(step)) }
       @silence_reported_for = step
       @tick()

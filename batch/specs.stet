@@ -24,6 +24,16 @@ spec fn Batch.ph_allows(self, index: Int, reading: Ph?) -> Bool {
   }
 }
 
+// Whether this is what a probe's answer comes to, if it came in time.
+spec fn is_result_of(outcome: ProbeResult, answer: Probe.measure) -> Bool {
+  match answer {
+    :ph(ph) => outcome == :ph(ph)
+    :no_reading | :timed_out | :malformed => outcome is :silent
+    :canceled => outcome is :abandoned
+    :cut_short(_) => outcome is :silent | :abandoned
+  }
+}
+
 // Whether the call read the clock, and left no timed step waiting that was due and could begin.
 spec fn Batch.has_caught_up(self) -> Bool {
   (not @schedule.should_begin(:tick) or was_held_back())
