@@ -8,7 +8,7 @@ part of cheesemake
 
 // How a batch's saves are going. With no saver, it does nothing.
 type Saving {
-  saver: Saver? = none,
+  saver: Saver?,
   is_owed: Bool = false,     // The record lacks an outcome, a confirmation or a correction.
   is_failing: Bool = false,  // The last save failed, and the maker has been told.
 }

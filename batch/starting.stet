@@ -25,10 +25,7 @@ pub fn Batch.start(recipe: Recipe, actions: Actions) -> Batch fails BadActions
   claim if succeeds { result.saving.saver is none }
 
   in_order = StepActions.new(recipe.steps, actions)
-  schedule = Schedule.new(recipe, BatchClock.now())
-  plan = plans.of(schedule)
-  Board.show(plan)
-  Batch { schedule, actions: in_order, plan }
+  Batch.set_up(Schedule.new(recipe, BatchClock.now()), in_order, saver: none)
 }
 
 // Starts a batch that can survive a restart. It gives `save` its record now, before each action is
@@ -57,9 +54,7 @@ pub fn Batch.start_saving(recipe: Recipe, actions: Actions, take save: Save) -> 
   schedule = Schedule.new(recipe, BatchClock.now())
   saver = Saver.new(save)
   saver.save(schedule, BatchClock.now(), BatchClock.wall())
-  plan = plans.of(schedule)
-  Board.show(plan)
-  Batch { schedule, actions: in_order, saving: Saving { saver }, plan }
+  Batch.set_up(schedule, in_order, saver)
 }
 
 // Carries on from a batch's latest record, and goes on saving. It shows the plan, and reports a
@@ -106,8 +101,17 @@ pub fn Batch.resume(record: Str, actions: Actions, take save: Save) -> Batch
   schedule.resume(wall)
   schedule = schedule.on_other_clock(BatchClock.now() - wall)
 
+  batch = Batch.set_up(schedule, in_order, Saver.new(save))
+  report(batch.schedule)
+  batch
+}
+
+// Builds the batch, and shows its first plan. The callers line up the actions themselves, since one
+// that's missing has to be refused before the first save, and ahead of a clock that's behind.
+fn Batch.set_up(take schedule: Schedule, take actions: StepActions, take saver: Saver?) -> Batch {
+  proved require actions.size() == schedule.steps.size
+
   plan = plans.of(schedule)
   Board.show(plan)
-  report(schedule)
-  Batch { schedule, actions: in_order, saving: Saving { saver: Saver.new(save) }, plan }
+  Batch { schedule, actions, saving: Saving { saver }, plan }
 }

@@ -6,7 +6,7 @@ part of cheesemake
 pub unique type Batch {
   schedule: Schedule,
   actions: StepActions,
-  saving: Saving = Saving {},
+  saving: Saving,
   pub readonly plan: Plan,  // The one that's on the board.
   // The step that a silent probe was last reported for, so that it isn't reported at every poll.
   silence_reported_for: Text? = none,
@@ -152,7 +152,9 @@ claim never uses Batch.advance except [Batch.tick, Batch.feed_ph, Batch.retry, B
 claim never uses Saver.save except [Batch.start_saving, Saving.try_save]
 claim never uses Saving.try_save except [Batch.advance, Batch.correct]
 
-// A schedule is made, read from a record or changed only by the calls whose claims say how.
+// A batch or its schedule is made, read from a record or changed only by the calls whose claims say
+// how.
+claim never uses Batch.set_up except [Batch.start, Batch.start_saving, Batch.resume]
 claim never uses Schedule.new except [Batch.start, Batch.start_saving]
 claim never uses records.read except [Batch.resume]
 claim never uses Schedule.resume except [Batch.resume]
