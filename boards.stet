@@ -33,7 +33,7 @@ Alert is Shown {
 
 // Tells the maker if the current step has failed or is in doubt.
 fn report(schedule: Schedule) {
-  step = schedule.steps.get(schedule.completed_at.size) else return
+  step = schedule.current_step() else return
   match schedule.activity {
     :failed(reason) => Board.alert(:action_failed(step.name, reason))
     :in_doubt(began) => Board.alert(:step_in_doubt(step.name, began, schedule.started))

@@ -53,7 +53,7 @@ pub fn of(schedule: Schedule) -> Plan {
 }
 
 fn status_of(schedule: Schedule, index: Size) -> Status {
-  current = schedule.completed_at.size
+  current = schedule.current_index()
   if index < current { return :done }
   if index > current { return :upcoming }
   match schedule.activity {

@@ -9,7 +9,7 @@ pub type Activity = waiting | running | failed(reason: Text) | in_doubt(began: M
 // What prompted the controller's call.
 pub type Cue = tick | reading(Ph) | retry(name: Text)
 
-// The completed steps are always the first few, so `completed_at.size` is the current step's index.
+// The completed steps are always the first few, and `activity` is about the one after them.
 pub type Schedule {
   pub readonly steps: List<Step>,
   pub readonly started: Moment,
@@ -56,10 +56,17 @@ pub fn Schedule.new(recipe: Recipe, now: Moment) -> Schedule {
   Schedule { steps: recipe.steps, started: now, now }
 }
 
+// The index of the first step that isn't done. Once the batch has finished, it's the number of
+// steps.
+pub fn Schedule.current_index(self) -> Size { @completed_at.size }
+
+// The first step that isn't done, or none once the batch has finished.
+pub fn Schedule.current_step(self) -> read Step? { @steps.get(@current_index()) }
+
 pub fn Schedule.is_finished(self) -> Bool {
   claim result == (@completed_at.size == @steps.size)
 
-  @completed_at.size >= @steps.size
+  @current_step() is none
 }
 
 // Returns the name of the current step, if all that it needs is a reading.
@@ -69,7 +76,7 @@ pub fn Schedule.step_waiting_for_ph(self) -> Text? {
       and @activity is :waiting
       and @steps[@completed_at.size].trigger is :at_ph(_, _))
 
-  step = try @steps.get(@completed_at.size)
+  step = try @current_step()
   if @activity is :waiting and step.trigger is :at_ph(_, _) { step.name } else { none }
 }
 
@@ -195,11 +202,11 @@ pub fn Schedule.begin(edit self, cue: Cue) -> Size? {
 
   if not @is_ready(cue) { return none }
   @activity = :running
-  @completed_at.size
+  @current_index()
 }
 
 pub fn Schedule.is_ready(self, cue: Cue) -> Bool {
-  step = @steps.get(@completed_at.size) else return false
+  step = @current_step() else return false
   match (@activity, cue) {
     (:failed(_) | :in_doubt(_), :retry(name)) => name == step.name
     (:waiting, :tick | :reading(_)) => match step.trigger {
@@ -263,7 +270,7 @@ pub fn Schedule.confirm(edit self, step: Str, finished: Moment?, clock: Moment)
   }
 
   :in_doubt(began) = @activity else fail :not_in_doubt(step)
-  if @steps[@completed_at.size].name != step { fail :not_in_doubt(step) }
+  if @current_step()?.name != step { fail :not_in_doubt(step) }
 
   now = max(@now, clock)
   at = finished else now
@@ -312,7 +319,7 @@ pub fn Schedule.correct(edit self, step: Str, finished: Moment, clock: Moment) f
   }
 
   index = @steps.find_where(other => other.name == step) else fail :not_done(step)
-  if index >= @completed_at.size { fail :not_done(step) }
+  if index >= @current_index() { fail :not_done(step) }
 
   now = max(@now, clock)
   if finished < @completed_at[index] { fail :too_early(step) }
@@ -331,7 +338,7 @@ pub fn Schedule.correct(edit self, step: Str, finished: Moment, clock: Moment) f
 // The time by which the current step, or one that's done, must have had its gap. A step that's
 // waiting has none, since it can wait longer.
 fn Schedule.fixed_time(self, index: Size, now: Moment) -> Moment? {
-  if index < @completed_at.size { return @completed_at[index] }
+  if index < @current_index() { return @completed_at[index] }
   match @activity {
     :waiting => none
     :running | :failed(_) => now  // A retry runs at once.

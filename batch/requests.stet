@@ -9,7 +9,7 @@ pub fn Batch.failed_step(self) -> Text? {
   }
 
   if @schedule.activity is not :failed(_) { return none }
-  @schedule.steps[@schedule.completed_at.size].name
+  @schedule.current_step()?.name
 }
 
 // The name of the step whose action may or may not have finished, if there is one.
@@ -20,7 +20,7 @@ pub fn Batch.step_in_doubt(self) -> Text? {
   }
 
   if @schedule.activity is not :in_doubt(_) { return none }
-  @schedule.steps[@schedule.completed_at.size].name
+  @schedule.current_step()?.name
 }
 
 // Runs the action of a step that has failed or is in doubt at once, and carries on from there. If
