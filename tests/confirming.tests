@@ -16,8 +16,8 @@ test "a confirmed step is done at the time given, or else now, and a restart kee
     if given is some(at) { batch.confirm("rennet", minute(at)) } else { batch.confirm("rennet") }
 
     done = given else 72
-    expect statuses(batch) == [:done, :waiting, :upcoming, :upcoming]
-    expect minutes(batch) == [done, done + 40, done + 45, done + 105]
+    expect statuses(batch.plan) == [:done, :waiting, :upcoming, :upcoming]
+    expect minutes(batch.plan) == [done, done + 40, done + 45, done + 105]
     expect Board.plans.last() == batch.plan and Records.saved.size == 3
     expect batch.confirm("rennet") fails :not_in_doubt("rennet")
     expect resume_at(73).plan == batch.plan
@@ -59,7 +59,7 @@ test "a confirmation runs the timed step that's then due" {
     die_in_rennet()
     var batch = resume_at(120)
     batch.confirm("rennet", minute(51))
-    expect Machines.operated == ["rennet", "cut"] and minutes(batch) == [51, 120, 125, 185]
+    expect Machines.operated == ["rennet", "cut"] and minutes(batch.plan) == [51, 120, 125, 185]
   })
 }
 
@@ -71,7 +71,7 @@ test "a reading that's fed in while a step is in doubt isn't kept for the step a
     batch.confirm("cut", minute(91))
     batch.tick()
     expect Machines.operated == ["rennet", "cut"]
-    expect statuses(batch) == [:done, :done, :waiting] and minutes(batch) == [50, 91, 151]
+    expect statuses(batch.plan) == [:done, :done, :waiting] and minutes(batch.plan) == [50, 91, 151]
 
     batch.feed_ph(6.1)
     expect Machines.operated == ["rennet", "cut", "drain"]
@@ -106,7 +106,7 @@ test "a confirmation stands if its save fails, and a later tick saves it" {
     var batch = resume_at(72)
     Records.failure = "disk full"
     batch.confirm("rennet")
-    expect statuses(batch)[0] == :done and batch.needs_saving()
+    expect statuses(batch.plan)[0] == :done and batch.needs_saving()
     expect Board.alerts[1..] == [:save_failed("disk full")]
 
     Records.failure = none
@@ -133,7 +133,7 @@ test "on a clock that has gone back, a step is confirmed at the batch's time" {
     var batch = resume_at(50)
     BatchClock.time = minute(20)
     batch.confirm("rennet")
-    expect minutes(batch) == [50, 90, 95, 155]
+    expect minutes(batch.plan) == [50, 90, 95, 155]
   })
 }
 

@@ -26,8 +26,8 @@ test "the next gap counts from a corrected time, whether or not the batch saves"
     Board.plans.clear()
     correct_at(edit batch, 60, "rennet", 58)
     expect Board.plans == [batch.plan] and not batch.needs_saving()
-    expect statuses(batch) == [:done, :waiting, :upcoming, :upcoming]
-    expect minutes(batch) == [58, 98, 103, 163] and shifts(batch) == [-2, -2, -2, -2]
+    expect statuses(batch.plan) == [:done, :waiting, :upcoming, :upcoming]
+    expect minutes(batch.plan) == [58, 98, 103, 163] and shifts(batch.plan) == [-2, -2, -2, -2]
 
     for now in [90, 97] { tick_at(edit batch, now) }
     expect Machines.operated == ["rennet"]
@@ -57,9 +57,11 @@ test "a step can be corrected again, but not to an earlier time" {
     var batch = start_to_rennet(actions_except())
     Board.plans.clear()
     correct_at(edit batch, 60, "rennet", 50)
-    expect minutes(batch) == [50, 90, 95, 155] and Board.plans == [] and Records.saved.size == 4
+    expect minutes(batch.plan) == [50, 90, 95, 155]
+      and Board.plans == []
+      and Records.saved.size == 4
     correct_at(edit batch, 60, "rennet", 60)
-    expect minutes(batch) == [60, 100, 105, 165] and shifts(batch) == [0, 0, 0, 0]
+    expect minutes(batch.plan) == [60, 100, 105, 165] and shifts(batch.plan) == [0, 0, 0, 0]
     expect correct_at(edit batch, 60, "rennet", 58) fails :too_early("rennet")
   })
 }
@@ -72,8 +74,8 @@ test "a correction is saved once, and survives a restart" {
     expect Records.saved.size == 4
 
     batch = resume_at(70)
-    expect statuses(batch) == [:done, :waiting, :upcoming, :upcoming]
-    expect minutes(batch) == [58, 98, 103, 163] and Board.alerts == []
+    expect statuses(batch.plan) == [:done, :waiting, :upcoming, :upcoming]
+    expect minutes(batch.plan) == [58, 98, 103, 163] and Board.alerts == []
   })
 }
 
@@ -83,7 +85,7 @@ test "a correction stands if its save fails, and a later tick saves it" {
     Records.failure = "disk full"
     correct_at(edit batch, 60, "rennet", 58)
     tick_at(edit batch, 61)
-    expect minutes(batch) == [58, 98, 103, 163] and batch.needs_saving()
+    expect minutes(batch.plan) == [58, 98, 103, 163] and batch.needs_saving()
     expect Board.alerts == [:save_failed("disk full")]
 
     // A refusal doesn't try the save again.
@@ -93,7 +95,7 @@ test "a correction stands if its save fails, and a later tick saves it" {
 
     tick_at(edit batch, 62)
     batch = resume_at(63)
-    expect statuses(batch)[1] == :waiting and minutes(batch) == [58, 98, 103, 163]
+    expect statuses(batch.plan)[1] == :waiting and minutes(batch.plan) == [58, 98, 103, 163]
   })
 }
 
@@ -101,8 +103,8 @@ test "a correction leaves a step that's due for the next tick, reading or poll" 
   runs.keeping(() => {
     var batch = start_to_rennet(actions_except())
     correct_at(edit batch, 105, "rennet", 58)
-    expect Machines.operated == ["rennet"] and statuses(batch)[1] == :waiting
-    expect minutes(batch) == [58, 105, 110, 170] and shifts(batch) == [-2, 5, 5, 5]
+    expect Machines.operated == ["rennet"] and statuses(batch.plan)[1] == :waiting
+    expect minutes(batch.plan) == [58, 105, 110, 170] and shifts(batch.plan) == [-2, 5, 5, 5]
 
     match each("tick", "feed", "poll") {
       "tick" => batch.tick()
@@ -119,13 +121,13 @@ test "a correction leaves the earlier steps alone, and a finished batch finished
     var batch = start_to_rennet(actions_except())
     for now in [90, 95] { tick_at(edit batch, now) }
     correct_at(edit batch, 110, "stir", 105)
-    expect minutes(batch) == [50, 90, 105, 165] and shifts(batch)[3] == 0
+    expect minutes(batch.plan) == [50, 90, 105, 165] and shifts(batch.plan)[3] == 0
 
     BatchClock.time = minute(120)
     batch.feed_ph(6.1)
     correct_at(edit batch, 130, "drain", 125)
-    expect minutes(batch) == [50, 90, 105, 125] and shifts(batch)[3] == -40
-    expect statuses(batch) == [:done, :done, :done, :done] and batch.is_finished()
+    expect minutes(batch.plan) == [50, 90, 105, 125] and shifts(batch.plan)[3] == -40
+    expect statuses(batch.plan) == [:done, :done, :done, :done] and batch.is_finished()
     expect Machines.operated == ["rennet", "cut", "stir", "drain"]
   })
 }
@@ -139,7 +141,7 @@ test "a step in doubt can't be corrected until it's confirmed" {
 
     batch.confirm("rennet", minute(51))
     correct_at(edit batch, 72, "rennet", 55)
-    expect statuses(batch)[1] == :waiting and minutes(batch) == [55, 95, 100, 160]
+    expect statuses(batch.plan)[1] == :waiting and minutes(batch.plan) == [55, 95, 100, 160]
   })
 }
 
@@ -157,7 +159,7 @@ test "a step can be corrected after the next has begun, as far as leaves that it
 
     expect correct_at(edit batch, 95, "rennet", 56) fails :too_close("rennet", "cut")
     correct_at(edit batch, 95, "rennet", 55)
-    expect statuses(batch)[..2] == [:done, cut] and minutes(batch) == [55, 95, 100, 160]
+    expect statuses(batch.plan)[..2] == [:done, cut] and minutes(batch.plan) == [55, 95, 100, 160]
     expect resume_at(95).plan == batch.plan and Machines.operated == ["rennet", "cut"]
   })
 }
@@ -169,7 +171,7 @@ test "two steps that were both done late are corrected from the later one back" 
     expect correct_at(edit batch, 100, "rennet", 58) fails :too_close("rennet", "cut")
     correct_at(edit batch, 100, "cut", 99)
     correct_at(edit batch, 100, "rennet", 58)
-    expect minutes(resume_at(101)) == [58, 99, 104, 164]
+    expect minutes(resume_at(101).plan) == [58, 99, 104, 164]
   })
 }
 
@@ -192,6 +194,6 @@ test "on a clock that has gone back, a step can be corrected up to the batch's t
     expect correct_at(edit batch, 20, "rennet", 61) fails :too_late("rennet")
     correct_at(edit batch, 20, "rennet", 60)
     expect resume_at(59) fails cheesemake.ClockBehind { .. }
-    expect minutes(resume_at(60)) == [60, 100, 105, 165]
+    expect minutes(resume_at(60).plan) == [60, 100, 105, 165]
   })
 }

@@ -15,14 +15,14 @@ test "a resumed batch keeps its times, carries on and goes on saving" {
     var batch = resume_at(each(70, 50))
     expect Machines.operated == ["rennet"] and Board.alerts == [] and Records.saved.size == 3
     expect Board.plans.last() == batch.plan and batch.plan.started == minute(0)
-    expect statuses(batch) == [:done, :waiting, :upcoming, :upcoming]
-    expect minutes(batch) == [50, 90, 95, 155] and shifts(batch) == [-10, -10, -10, -10]
+    expect statuses(batch.plan) == [:done, :waiting, :upcoming, :upcoming]
+    expect minutes(batch.plan) == [50, 90, 95, 155] and shifts(batch.plan) == [-10, -10, -10, -10]
 
     for now in [60, 89] { tick_at(edit batch, now) }
     expect Machines.operated == ["rennet"]
     tick_at(edit batch, 90)
     expect Machines.operated == ["rennet", "cut"]
-    expect statuses(resume_at(91)) == [:done, :done, :waiting, :upcoming]
+    expect statuses(resume_at(91).plan) == [:done, :done, :waiting, :upcoming]
   })
 }
 
@@ -30,8 +30,8 @@ test "a step that fell due while the controller was down runs at the first tick,
   runs.keeping(() => {
     _ = start_to_rennet(actions_except())
     var batch = resume_at(120)
-    expect Machines.operated == ["rennet"] and statuses(batch)[1] == :waiting
-    expect minutes(batch) == [50, 120, 125, 185] and shifts(batch) == [-10, 20, 20, 20]
+    expect Machines.operated == ["rennet"] and statuses(batch.plan)[1] == :waiting
+    expect minutes(batch.plan) == [50, 120, 125, 185] and shifts(batch.plan) == [-10, 20, 20, 20]
 
     batch.tick()
     expect Machines.operated == ["rennet", "cut"]
@@ -61,12 +61,13 @@ test "a failed step is still failed, with its reason, and is reported again" {
     Board.alerts.clear()
 
     batch = resume_at(100)
-    expect statuses(batch)[1] == :failed(reason) and Board.alerts == [:action_failed("cut", reason)]
+    expect statuses(batch.plan)[1] == :failed(reason)
+      and Board.alerts == [:action_failed("cut", reason)]
     expect batch.failed_step() == "cut" and batch.step_in_doubt() is none
 
     BatchClock.time = minute(102)
     batch.retry("cut")
-    expect statuses(batch)[1] == :done and minutes(batch) == [50, 102, 107, 167]
+    expect statuses(batch.plan)[1] == :done and minutes(batch.plan) == [50, 102, 107, 167]
   })
 }
 
@@ -75,14 +76,14 @@ test "a step whose action had begun is in doubt, and holds up the batch" {
     die_in_rennet()
     var batch = resume_at(70)
     expect batch.step_in_doubt() == "rennet" and batch.failed_step() is none
-    expect statuses(batch) == [:in_doubt, :upcoming, :upcoming, :upcoming]
-    expect minutes(batch) == [70, 110, 115, 175]
+    expect statuses(batch.plan) == [:in_doubt, :upcoming, :upcoming, :upcoming]
+    expect minutes(batch.plan) == [70, 110, 115, 175]
     expect "{batch.plan}".starts_with("1:10  rennet  10 min late  IN DOUBT\n")
 
     tick_at(edit batch, 200)
     batch.feed_ph(6.0)
     batch.poll()
-    expect Machines.operated == ["rennet"] and minutes(batch) == [200, 240, 245, 305]
+    expect Machines.operated == ["rennet"] and minutes(batch.plan) == [200, 240, 245, 305]
     expect Probe.measure never called and Records.saved.size == 2
     expect Board.alerts == [:step_in_doubt("rennet", minute(50), minute(0))]
     expect "{Board.alerts[0]}"
@@ -110,7 +111,7 @@ test "a step in doubt is retried with no new reading, and can be left in doubt a
     expect batch.retry("cut") fails cheesemake.NothingToRetry { step: "cut" }
     die_in_action(() => batch.retry("rennet"))
     expect Machines.operated == ["rennet", "rennet"] and batch.step_in_doubt() is none
-    expect statuses(batch)[0] == :done and minutes(batch) == [72, 112, 117, 177]
+    expect statuses(batch.plan)[0] == :done and minutes(batch.plan) == [72, 112, 117, 177]
 
     expect resume_at(80).step_in_doubt() == "rennet"
     expect Board.alerts.last() == :step_in_doubt("rennet", minute(72), minute(0))
@@ -130,7 +131,8 @@ test "a step in doubt whose retry fails has failed, and stays so after another r
 
     Board.alerts.clear()
     batch = resume_at(102)
-    expect statuses(batch) == [:done, :failed("jam"), :upcoming] and minutes(batch)[2] == 162
+    expect statuses(batch.plan) == [:done, :failed("jam"), :upcoming]
+      and minutes(batch.plan)[2] == 162
     expect Board.alerts == [:action_failed("cut", "jam")]
   })
 }
@@ -146,7 +148,7 @@ test "a probe that's still silent is reported again after a restart, at the firs
     expect Board.alerts.size == 1
     for _ in 0..2 { batch.poll() }
     expect Board.alerts == [:probe_silent("rennet"), :probe_silent("rennet")]
-    expect statuses(batch)[0] == :waiting and minutes(batch)[0] == 60
+    expect statuses(batch.plan)[0] == :waiting and minutes(batch.plan)[0] == 60
   })
 }
 
@@ -158,7 +160,7 @@ test "a step that failed saves held back is still waiting, and they're reported 
     expect Machines.operated == ["rennet"] and Board.alerts == [:save_failed("disk full")]
 
     batch = resume_at(92)
-    expect statuses(batch)[1] == :waiting and batch.step_in_doubt() is none
+    expect statuses(batch.plan)[1] == :waiting and batch.step_in_doubt() is none
     for _ in 0..2 { batch.tick() }
     expect Machines.operated == ["rennet"]
     expect Board.alerts == [:save_failed("disk full"), :save_failed("disk full")]
@@ -175,7 +177,7 @@ test "a step whose end wasn't saved is in doubt, unless a later tick saved it" {
     actions.register("cut", () => Records.failure = "disk full")
     var batch = start_to_rennet(actions)
     for now in [90, 91] { tick_at(edit batch, now) }
-    expect statuses(batch)[1] == :done and minutes(batch)[1] == 90
+    expect statuses(batch.plan)[1] == :done and minutes(batch.plan)[1] == 90
     expect Board.alerts == [:save_failed("disk full")]
 
     if each(true, false) {
@@ -184,8 +186,8 @@ test "a step whose end wasn't saved is in doubt, unless a later tick saved it" {
       Records.failure = none
       tick_at(edit batch, 92)
       batch = resume_at(93)
-      expect statuses(batch) == [:done, :done, :waiting, :upcoming]
-      expect minutes(batch) == [50, 90, 95, 155]
+      expect statuses(batch.plan) == [:done, :done, :waiting, :upcoming]
+      expect minutes(batch.plan) == [50, 90, 95, 155]
     }
   })
 }

@@ -57,12 +57,12 @@ test "a timed step waits until it can be saved, with one alert for each outage" 
     Records.failure = "disk full"
     for now in [80, 90, 91, 92] { tick_at(edit batch, now) }
     expect Machines.operated == ["rennet"] and Board.alerts == [:save_failed("disk full")]
-    expect statuses(batch)[1] == :waiting and minutes(batch) == [50, 92, 97, 157]
+    expect statuses(batch.plan)[1] == :waiting and minutes(batch.plan) == [50, 92, 97, 157]
     expect Board.plans.all(plan => plan.rows[1].status is not :running)
 
     Records.failure = none
     tick_at(edit batch, 93)
-    expect Machines.operated == ["rennet", "cut"] and minutes(batch) == [50, 93, 98, 158]
+    expect Machines.operated == ["rennet", "cut"] and minutes(batch.plan) == [50, 93, 98, 158]
 
     Records.failure = "unplugged"
     tick_at(edit batch, 98)
@@ -86,10 +86,10 @@ test "after a failed save, a pH step needs another reading, and a retry another 
     batch.retry("rennet")
     Records.failure = none
     batch.feed_ph(6.5)
-    expect Machines.operated == ["rennet"] and statuses(batch)[0] == :failed("empty")
+    expect Machines.operated == ["rennet"] and statuses(batch.plan)[0] == :failed("empty")
 
     batch.retry("rennet")
-    expect Machines.operated == ["rennet", "rennet"] and statuses(batch)[0] == :done
+    expect Machines.operated == ["rennet", "rennet"] and statuses(batch.plan)[0] == :done
   })
 }
 
@@ -105,7 +105,7 @@ test "an outcome stands if its save fails, and each later call tries again" {
     var batch = Batch.start_saving(Recipe.parse("cut: after 0s"), actions, Records.save)
     batch.tick()
     batch.tick()
-    expect statuses(batch) == [if Machines.jam is none { :done } else { :failed("jammed") }]
+    expect statuses(batch.plan) == [if Machines.jam is none { :done } else { :failed("jammed") }]
     expect batch.needs_saving() and Board.alerts.count(alert => alert is :save_failed(_)) == 1
 
     Records.failure = none

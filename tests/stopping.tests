@@ -37,7 +37,7 @@ test "an action that's cut short as cleanup work is in doubt, until it's retried
     actions = actions_with(() => wait_as_cleanup(20s))
     var batch = Batch.start_saving(Recipe.parse(recipe), actions, Records.save)
     tick_and_stop(edit batch)
-    expect Machines.operated == ["drain"] and statuses(batch) == [:in_doubt, :upcoming]
+    expect Machines.operated == ["drain"] and statuses(batch.plan) == [:in_doubt, :upcoming]
     expect Board.alerts == [:step_in_doubt("drain", minute(0), minute(0))]
 
     if each(true, false) {
@@ -78,7 +78,7 @@ test "an action that holds off a stop for longer is in doubt, and can be confirm
     tick_and_stop(edit batch)
     expect batch.step_in_doubt() == "drain" and batch.failed_step() is none
     expect Board.alerts == [:step_in_doubt("drain", minute(0), minute(0))]
-    expect Board.plans.last() == batch.plan and statuses(batch) == [:in_doubt, :upcoming]
+    expect Board.plans.last() == batch.plan and statuses(batch.plan) == [:in_doubt, :upcoming]
 
     batch.confirm("drain", each(none, minute(0)))
     expect Machines.operated == ["drain", "turn"] and batch.is_finished()

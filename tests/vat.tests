@@ -1,6 +1,6 @@
 // One vat and its recipe, for the tests of saving and resuming. Times are minutes since the start.
 
-import cheesemake { ActionFailed, Actions, Batch, BatchClock, Recipe, Records, Status }
+import cheesemake { ActionFailed, Actions, Batch, BatchClock, Plan, Recipe, Records, Status }
 
 pub const recipe = """
   rennet: at pH 6.5, expected after 1h
@@ -88,6 +88,10 @@ pub fn die_in_cut() {
   die_in_action(() => tick_at(edit batch, 90))
 }
 
-pub fn minutes(batch: Batch) -> List<Int> { batch.plan.rows.map(row => (row.at - minute(0)) / 1m) }
-pub fn statuses(batch: Batch) -> List<Status> { batch.plan.rows.map(row => row.status) }
-pub fn shifts(batch: Batch) -> List<Int> { batch.plan.rows.map(row => row.shift() / 1m) }
+pub fn minutes(plan: Plan) -> List<Int> {
+  expect plan.started == minute(0)
+  plan.rows.map(row => (row.at - minute(0)) / 1m)
+}
+
+pub fn statuses(plan: Plan) -> List<Status> { plan.rows.map(row => row.status) }
+pub fn shifts(plan: Plan) -> List<Int> { plan.rows.map(row => row.shift() / 1m) }
