@@ -1,6 +1,6 @@
 // The maker corrects when a step finished.
 
-import cheesemake { Batch, BatchClock, Board, Recipe, Records }
+import cheesemake { Batch, BatchClock, Board, Records }
 import runs
 import ./vat { FakeMachines, Machines, actions_except, die_in_action, die_in_rennet, minute }
 import ./vat { minutes, resume_at, shifts, start_to_rennet, statuses, tick_at }
@@ -14,11 +14,10 @@ fn correct_at(edit batch: Batch, now: Int, step: Str, finished: Int) {
 
 test "the next gap counts from a corrected time, whether or not the batch saves" {
   runs.keeping(() => {
-    BatchClock.time = minute(0)
     var batch = if each(true, false) {
-      vat.start(actions_except())
+      vat.start_saving(actions_except())
     } else {
-      Batch.start(Recipe.parse(vat.recipe), actions_except())
+      vat.start(vat.recipe)
     }
 
     BatchClock.time = minute(50)

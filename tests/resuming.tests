@@ -5,7 +5,9 @@ import runs
 import sim
 import tasks
 import ./vat { FakeMachines, Machines, actions_except, die_in_action, die_in_cut, die_in_rennet }
-import ./vat { minute, minutes, resume_at, shifts, start, start_to_rennet, statuses, tick_at }
+import ./vat {
+  minute, minutes, resume_at, shifts, start_saving, start_to_rennet, statuses, tick_at,
+}
 
 with cheesemake, Machines = FakeMachines {}
 
@@ -139,7 +141,7 @@ test "a step in doubt whose retry fails has failed, and stays so after another r
 
 test "a probe that's still silent is reported again after a restart, at the first poll" {
   runs.keeping(() => {
-    var batch = start(actions_except(), vat.recipe_without_stir)
+    var batch = start_saving(actions_except(), vat.recipe_without_stir)
     BatchClock.time = minute(10)
     for _ in 0..2 { batch.poll() }
     expect Board.alerts == [:probe_silent("rennet")]

@@ -4,7 +4,7 @@ import cheesemake { Actions, Alert, Batch, BatchClock, Board, Probe, Recipe, Rec
 import runs
 import tasks
 import ./vat { FakeMachines, Machines, actions_except, minute, minutes, statuses }
-import ./vat { start, start_to_rennet, tick_at }
+import ./vat { start_saving, start_to_rennet, tick_at }
 
 with cheesemake, Machines = FakeMachines {}
 
@@ -12,7 +12,7 @@ test "a batch saves at the start, and before and after each action, but not as t
   runs.keeping(() => {
     var actions = actions_except("rennet")
     actions.register("rennet", () => Machines.operate("after {Records.saved.size} saves"))
-    var batch = start(actions)
+    var batch = start_saving(actions)
     expect Records.saved.size == 1
 
     for now in 1..=60 {
@@ -30,7 +30,7 @@ test "a batch saves at the start, and before and after each action, but not as t
 
 test "a batch that has nowhere to save never needs to" {
   runs.keeping(() => {
-    var batch = Batch.start(Recipe.parse(vat.recipe), actions_except())
+    var batch = vat.start(vat.recipe)
     batch.feed_ph(6.5)
     expect Machines.operated == ["rennet"] and not batch.needs_saving()
   })
@@ -39,14 +39,14 @@ test "a batch that has nowhere to save never needs to" {
 test "a batch is refused if its first save fails" {
   runs.keeping(() => {
     Records.failure = "disk full"
-    expect start(actions_except()) fails SaveFailed { reason: "disk full" }
+    expect start_saving(actions_except()) fails SaveFailed { reason: "disk full" }
     expect Board.plans == [] and Board.alerts == []
   })
 }
 
 test "a batch that lacks an action doesn't replace the last one's record" {
   runs.keeping(() => {
-    expect start(actions_except("drain")) fails :missing("drain")
+    expect start_saving(actions_except("drain")) fails :missing("drain")
     expect Records.saved == []
   })
 }
@@ -72,7 +72,7 @@ test "a timed step waits until it can be saved, with one alert for each outage" 
 
 test "after a failed save, a pH step needs another reading, and a retry another request" {
   runs.keeping(() => {
-    var batch = start(actions_except())
+    var batch = start_saving(actions_except())
     Records.failure = "disk full"
     batch.feed_ph(6.5)
     Records.failure = none

@@ -1,6 +1,6 @@
-// One vat and its recipe, for the tests of saving and resuming. Times are minutes since the start.
+// One vat and its recipe, which the tests in this folder share. Times are minutes since the start.
 
-import cheesemake { ActionFailed, Actions, Batch, BatchClock, Plan, Recipe, Records, Status }
+import cheesemake { ActionFailed, Actions, Batch, BatchClock, Plan, Recipe, Records, Status, Step }
 
 pub const recipe = """
   rennet: at pH 6.5, expected after 1h
@@ -28,15 +28,18 @@ pub FakeMachines is Machines {
   }
 }
 
-pub fn actions_except(left_out: Str = "") -> Actions {
+pub fn actions_for(steps: [Step]) -> Actions {
   var actions = Actions.new()
-  for step in Recipe.parse(recipe).steps {
-    if step.name != left_out {
-      actions.register(step.name, () => Machines.operate(step.name))
-    }
+  for step in steps {
+    actions.register(step.name, () => Machines.operate(step.name))
   }
 
   actions
+}
+
+// The actions for this vat's recipe.
+pub fn actions_except(left_out: Str = "") -> Actions {
+  actions_for(Recipe.parse(recipe).steps.filter(step => step.name != left_out))
 }
 
 with cheesemake, Machines = FakeMachines {}
@@ -44,7 +47,14 @@ with cheesemake, Machines = FakeMachines {}
 // It isn't the epoch, so that counting from there would show.
 pub fn minute(n: Int) -> Moment { Moment.from_seconds(1_800_000_000) + n * 1m }
 
-pub fn start(actions: Actions, text: Str = recipe) -> Batch {
+// Starts a batch that doesn't save.
+pub fn start(text: Str) -> Batch {
+  BatchClock.time = minute(0)
+  parsed = Recipe.parse(text)
+  Batch.start(parsed, actions_for(parsed.steps))
+}
+
+pub fn start_saving(actions: Actions, text: Str = recipe) -> Batch {
   BatchClock.time = minute(0)
   Batch.start_saving(Recipe.parse(text), actions, Records.save)
 }
@@ -56,7 +66,7 @@ pub fn tick_at(edit batch: Batch, now: Int) {
 
 // Starts a batch whose rennet goes in at 0:50.
 pub fn start_to_rennet(actions: Actions, text: Str = recipe) -> Batch {
-  var batch = start(actions, text)
+  var batch = start_saving(actions, text)
   BatchClock.time = minute(50)
   batch.feed_ph(6.5)
   batch
@@ -77,7 +87,7 @@ pub fn die_in_action(call: fn()) {
 
 // Leaves the record of a batch whose controller died in the rennet's action, at 0:50.
 pub fn die_in_rennet() {
-  var batch = start(actions_except())
+  var batch = start_saving(actions_except())
   BatchClock.time = minute(50)
   die_in_action(() => batch.feed_ph(6.5))
 }

@@ -1,47 +1,13 @@
+// When steps run, and what the maker sees as they do.
+
+import cheesemake { Actions, Alert, BadActions, BadRecipe, Batch, NothingToRetry, Ph, Recipe }
+import cheesemake { BatchClock, Board, FakeProbe, Probe, SteadyClock }
 import clock { FakeClock }
 import runs
 import tasks
+import ./vat { FakeMachines, Machines, actions_for, minute, minutes, start, statuses }
 
-with cheesemake
-
-// Stands for the creamery's equipment.
-port Machines {
-  operate(step: Str) -> Bool
-}
-
-shared type FakeMachines {
-  operated: List<Text> = [],
-  is_jammed: Bool = false,
-  takes: Duration = 0s,
-}
-
-FakeMachines is Machines {
-  fn operate(edit self, step: Str) -> Bool {
-    @operated.push(step)
-    BatchClock.advance(@takes)
-    not @is_jammed
-  }
-}
-
-with Machines = FakeMachines {}
-
-fn operate(step: Str) {
-  if not Machines.operate(step) { fail ActionFailed { reason: "jammed" } }
-}
-
-fn actions_for(recipe: Recipe) -> Actions {
-  var actions = Actions.new()
-  for step in recipe.steps { actions.register(step.name, () => operate(step.name)) }
-  actions
-}
-
-fn start(text: Str) -> Batch {
-  recipe = Recipe.parse(text)
-  Batch.start(recipe, actions_for(recipe))
-}
-
-fn minutes(plan: Plan) -> List<Int> { plan.rows.map(row => (row.at - plan.started) / 1m) }
-fn statuses(plan: Plan) -> List<Status> { plan.rows.map(row => row.status) }
+with cheesemake, Machines = FakeMachines {}
 
 test "each action runs once, in order" {
   runs.keeping(() => {
@@ -65,8 +31,8 @@ test "the first gap counts from the start, which runs no action" {
   runs.keeping(() => {
     started = Moment.from_seconds(each(-1_000_000, 1_800_000_000))
     BatchClock.time = started
-    _ = start("stir: after 0s")
-    var batch = start("cut: after 40m")
+    _ = Batch.start(Recipe.parse("stir: after 0s"), vat.actions_except())
+    var batch = Batch.start(Recipe.parse("cut: after 40m"), vat.actions_except())
     expect batch.plan.started == started and batch.plan.rows[0].at == started + 40m
     expect Board.plans.last() == batch.plan
 
@@ -99,8 +65,11 @@ test "one reading fires one pH step" {
 
 test "the maker sees the revised plan before a slow action, and again after it" {
   runs.keeping(() => {
-    Machines.takes = 10m
-    var batch = start("drain: at pH 6.2, expected after 1h\nturn: after 15m")
+    BatchClock.time = minute(0)
+    recipe = Recipe.parse("drain: at pH 6.2, expected after 1h\nturn: after 15m")
+    var actions = Actions.new()
+    for step in recipe.steps { actions.register(step.name, () => BatchClock.advance(10m)) }
+    var batch = Batch.start(recipe, actions)
     BatchClock.advance(45m)
     batch.feed_ph(6.3)
     batch.feed_ph(6.2)
@@ -111,7 +80,7 @@ test "the maker sees the revised plan before a slow action, and again after it" 
 
 test "a step needs exactly one action" {
   runs.keeping(() => {
-    var actions = actions_for(Recipe.parse("cut: after 1m\nsalt: after 1m"))
+    var actions = actions_for(Recipe.parse("cut: after 1m\nsalt: after 1m").steps)
     expect actions.register("cut", () => {}) fails :already_registered("cut")
     expect Batch.start(Recipe.parse("cut: after 1m\nstir: after 1m"), actions) fails :missing(
       "stir"
@@ -133,7 +102,7 @@ test "the real clock ignores a change to the computer's time" with Clock = FakeC
 
 test "a failed action is reported once, and holds up the batch" {
   runs.keeping(() => {
-    Machines.is_jammed = true
+    Machines.jam = "jammed"
     var batch = start("cut: after 0s\nstir: after 0s")
     batch.tick()
     BatchClock.advance(1h)
@@ -147,14 +116,14 @@ test "a failed action is reported once, and holds up the batch" {
 
 test "a retry needs no new reading, and the next gap counts from its success" {
   runs.keeping(() => {
-    Machines.is_jammed = true
+    Machines.jam = "jammed"
     var batch = start("drain: at pH 6.2, expected after 1h\nturn: after 15m")
     batch.feed_ph(6.2)
     batch.retry("drain")
     expect Board.alerts.size == 2
 
     BatchClock.advance(20m)
-    Machines.is_jammed = false
+    Machines.jam = none
     batch.retry("drain")
     expect Machines.operated == ["drain", "drain", "drain"] and batch.failed_step() is none
     expect statuses(batch.plan) == [:done, :waiting] and minutes(batch.plan) == [20, 35]
@@ -168,7 +137,7 @@ test "only the step that failed can be retried" {
     BatchClock.advance(1m)
     expect batch.retry("stir") fails NothingToRetry { step: "stir" }
 
-    Machines.is_jammed = true
+    Machines.jam = "jammed"
     batch.tick()
     step = each("cut", "turn", "salt")
     expect batch.retry(step) fails NothingToRetry { step }
@@ -178,13 +147,13 @@ test "only the step that failed can be retried" {
 
 test "a retry has to name its step exactly" {
   runs.keeping(() => {
-    Machines.is_jammed = true
+    Machines.jam = "jammed"
     var batch = start("Cut: after 0\ncut: after 0")
     expect minutes(batch.plan) == [0, 0]
     batch.tick()
     expect batch.failed_step() == "Cut"
 
-    Machines.is_jammed = false
+    Machines.jam = none
     for step in ["cut", " Cut"] { expect batch.retry(step) fails NothingToRetry { step } }
     batch.retry("Cut")
     expect Machines.operated == ["Cut", "Cut", "cut"] and batch.is_finished()
@@ -195,7 +164,7 @@ test "an action that's interrupted isn't done, and the next one doesn't run" {
   runs.keeping(() => {
     var actions = Actions.new()
     actions.register("stir", () => { _ = tasks.sleep(20m) })
-    actions.register("drain", () => operate("drain"))
+    actions.register("drain", () => Machines.operate("drain"))
     var batch = Batch.start(Recipe.parse("stir: after 0s\ndrain: after 0s"), actions)
     if each(true, false) {
       tasks.cancel_when(() => batch.tick(), () => { _ = tasks.sleep(1s) })
@@ -378,7 +347,7 @@ test "batches in several vats share a recipe and actions, and don't disturb each
     for step in recipe.steps {
       actions.register(step.name, () => {
         _ = tasks.sleep(1s)
-        operate(step.name)
+        Machines.operate(step.name)
       })
     }
 
@@ -407,7 +376,7 @@ test "vats that each register their own actions drive their own machines" {
       var machines = FakeMachines {}
       with Machines = edit machines, Probe = FakeProbe { ph } {
         runs.keeping(() => {
-          var batch = Batch.start(recipe, actions_for(recipe))
+          var batch = Batch.start(recipe, actions_for(recipe.steps))
           batch.poll()
         })
       }
@@ -422,7 +391,7 @@ test "vats that each register their own actions drive their own machines" {
 test "an action uses the ports from where it was registered, and not its batch's" {
   runs.keeping(() => {
     recipe = Recipe.parse("cut: after 0s")
-    actions = actions_for(recipe)
+    actions = actions_for(recipe.steps)
     var other_vat = FakeMachines {}
     with Machines = edit other_vat {
       var batch = Batch.start(recipe, actions)
