@@ -1,4 +1,4 @@
-// What a batch is like after a restart.
+// What a batch is like after a restart, and when resuming is refused.
 
 import cheesemake { Batch, BatchClock, Board, ClockBehind, DamagedRecord, Probe, Recipe, Records }
 import runs
@@ -6,7 +6,7 @@ import sim
 import tasks
 import ./vat { FakeMachines, Machines, actions_except, die_in_action, die_in_cut, die_in_rennet }
 import ./vat {
-  minute, minutes, resume_at, shifts, start_saving, start_to_rennet, statuses, tick_at,
+  minute, minutes, resume, resume_at, shifts, start_saving, start_to_rennet, statuses, tick_at,
 }
 
 with cheesemake, Machines = FakeMachines {}
@@ -212,6 +212,53 @@ test "a damaged record or a missing action is refused, and nothing happens" {
     expect Records.saved.size == 3 and Machines.operated == ["rennet"]
     expect "{DamagedRecord { reason: "it's empty" }}" == "the batch's record is damaged: it's empty"
   })
+}
+
+test "resuming is refused on a clock that's earlier than the save, by any amount" {
+  runs.keeping(() => {
+    var batch = start_to_rennet(actions_except(), vat.recipe_without_stir)
+    Board.plans.clear()
+
+    for wrong in [Moment.epoch(), minute(50) - 1s, minute(50) - 1us] {
+      BatchClock.time = wrong
+      expect resume() fails ClockBehind { clock: wrong, saved: minute(50) }
+    }
+
+    expect Board.plans == [] and Board.alerts == [] and Records.saved.size == 3
+
+    batch = resume_at(each(50, 52))
+    BatchClock.time = minute(90) - 1us
+    batch.tick()
+    expect Machines.operated == ["rennet"]
+    tick_at(edit batch, 90)
+    expect Machines.operated == ["rennet", "cut"]
+  })
+}
+
+test "a record has the time of its own save, even if the one before was slow" {
+  runs.keeping(() => {
+    BatchClock.time = minute(0)
+    both_due = Recipe.parse("rennet: after 0s\ncut: after 0s")
+    var batch = Batch.start_saving(both_due, actions_except(), record => {
+      Records.save(record)
+      BatchClock.advance(1m)
+    })
+
+    batch.tick()
+    expect Records.saved.size == 5
+    for index, record in Records.saved {
+      BatchClock.time = minute(index) - 1us
+      expect Batch.resume(record, actions_except(), Records.save) fails ClockBehind { .. }
+      BatchClock.time = minute(index)
+      expect Batch.resume(record, actions_except(), Records.save) succeeds
+    }
+  })
+}
+
+test "a refusal for a clock that's behind gives both times" {
+  expect "{ClockBehind { clock: Moment.epoch(), saved: minute(50) }}"
+    == "the clock says 1970-01-01T00:00:00.000Z, but the batch was saved later, at "
+      + "2027-01-15T08:50:00.000Z"
 }
 
 test "a refusal names a damaged record first, then a missing action, then the clock" {

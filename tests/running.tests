@@ -1,8 +1,7 @@
 // When steps run, and what the maker sees as they do.
 
 import cheesemake { Actions, Alert, BadActions, BadRecipe, Batch, NothingToRetry, Ph, Recipe }
-import cheesemake { BatchClock, Board, FakeProbe, Probe, SteadyClock }
-import clock { FakeClock }
+import cheesemake { BatchClock, Board, FakeProbe, Probe }
 import runs
 import tasks
 import ./vat { FakeMachines, Machines, actions_for, minute, minutes, start, statuses }
@@ -88,16 +87,6 @@ test "a step needs exactly one action" {
     expect Board.plans.is_empty()
     expect Batch.start(Recipe.parse("cut: after 1m"), actions) succeeds
   })
-}
-
-test "the real clock ignores a change to the computer's time" with Clock = FakeClock.new() {
-  Clock.jump_after(1m, each(3h, -3h))
-  with BatchClock = SteadyClock.new() {
-    before = BatchClock.now()
-    expect -1s < Clock.now() - before < 1s
-    _ = tasks.sleep(10m)
-    expect 10m <= BatchClock.now() - before < 10m + 1s
-  }
 }
 
 test "a failed action is reported once, and holds up the batch" {

@@ -73,9 +73,13 @@ pub fn start_to_rennet(actions: Actions, text: Str = recipe) -> Batch {
 }
 
 // Resumes from the last record, as a controller does after it has died.
+pub fn resume() -> Batch {
+  Batch.resume(Records.saved.last() else panic("nothing was saved"), actions_except(), Records.save)
+}
+
 pub fn resume_at(now: Int) -> Batch {
   BatchClock.time = minute(now)
-  Batch.resume(Records.saved.last() else panic("nothing was saved"), actions_except(), Records.save)
+  resume()
 }
 
 // Makes a call in which the controller dies, just after an action has done its work.

@@ -6,7 +6,7 @@ import random
 import runs
 import sim
 import tasks
-import ./vat { FakeMachines, Machines, actions_except }
+import ./vat { FakeMachines, Machines, actions_except, resume }
 
 with cheesemake, Machines = FakeMachines {}, Clock = FakeClock.new()
 
@@ -22,12 +22,9 @@ fn wait_until(hour: Int, minute: Int) {
   while Clock.now() < at(hour, minute) { _ = tasks.sleep(1m) }
 }
 
-fn start(text: Str = recipe) -> Batch {
+// The vat's own ways to start set the fake clock, which isn't in force here.
+fn start_now(text: Str = recipe) -> Batch {
   Batch.start_saving(Recipe.parse(text), actions_except(), Records.save)
-}
-
-fn resume() -> Batch {
-  Batch.resume(Records.saved.last() else panic("nothing was saved"), actions_except(), Records.save)
 }
 
 // Returns whether the curd has been cut after a tick at that time.
@@ -37,12 +34,22 @@ fn is_cut_at(edit batch: Batch, hour: Int, minute: Int) -> Bool {
   Machines.operated.has("cut")
 }
 
+test "the real clock ignores a change to the computer's time" {
+  Clock.jump_after(1m, each(3h, -3h))
+  with BatchClock = SteadyClock.new() {
+    before = BatchClock.now()
+    expect -1s < Clock.now() - before < 1s
+    _ = tasks.sleep(10m)
+    expect 10m <= BatchClock.now() - before < 10m + 1s
+  }
+}
+
 test "a restart keeps a gap, if the computer slept before the batch" {
   Clock.jump_after(1m, 8h)
   with BatchClock = SteadyClock.new() {
     wait_until(17, 5)
     runs.keeping(() => {
-      var batch = start()
+      var batch = start_now()
       batch.feed_ph(6.5)
     })
   }
@@ -63,7 +70,7 @@ test "two restarts keep a gap, if the computer slept during the batch" {
   Clock.jump_after(10m, 25m)
   with BatchClock = SteadyClock.new() {
     runs.keeping(() => {
-      var batch = start()
+      var batch = start_now()
       wait_until(9, 50)
       batch.feed_ph(6.5)
     })
@@ -97,7 +104,7 @@ test "a correction after a sleep is on the plan's clock, and a restart keeps it"
   Clock.jump_after(10m, 25m)
   with BatchClock = SteadyClock.new() {
     runs.keeping(() => {
-      var batch = start(vat.recipe_without_stir)
+      var batch = start_now(vat.recipe_without_stir)
       wait_until(9, 50)
       batch.feed_ph(6.5)
       expect "{batch.plan}".starts_with("0:25  rennet")
@@ -122,7 +129,7 @@ test "setting the time forward doesn't count toward a gap, while the controller 
   Clock.jump_after(1h, 3h)
   with BatchClock = SteadyClock.new() {
     runs.keeping(() => {
-      var batch = start()
+      var batch = start_now()
       wait_until(9, 50)
       batch.feed_ph(6.5)
 
@@ -139,7 +146,7 @@ test "a restart keeps a gap, if the computer's time was ahead and has been put r
   with BatchClock = SteadyClock.new() {
     Clock.jump_after(0s, -3h)
     runs.keeping(() => {
-      var batch = start()
+      var batch = start_now()
       wait_until(9, 50)
       batch.feed_ph(6.5)
       expect batch.plan.rows[0].at == at(12, 50)
@@ -159,7 +166,7 @@ test "after a sleep, a step in doubt and a clock that's behind are judged by the
   Clock.jump_after(10m, 25m)
   with BatchClock = SteadyClock.new() {
     runs.keeping(() => {
-      var batch = start()
+      var batch = start_now()
       wait_until(9, 50)
       vat.die_in_action(() => batch.feed_ph(6.5))
     })
@@ -254,7 +261,7 @@ test "whenever the computer sleeps and the controller restarts, each gap is whol
           GapStart { ..since, has_resumed: true }
         }
 
-        var batch = if Records.saved.is_empty() { start(timed_recipe) } else { resume() }
+        var batch = if Records.saved.is_empty() { start_now(timed_recipe) } else { resume() }
         control(edit batch, edit since, edit rng)
       })
     }
