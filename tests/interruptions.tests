@@ -4,6 +4,7 @@ import cheesemake { ActionFailed, Actions, Batch, Board, Probe, Recipe, Step }
 import runs
 import sim
 import tasks
+import ./waiting { Manner, WaitingProbe, sleeps, waits }
 
 with cheesemake
 
@@ -37,19 +38,6 @@ fn interrupt(interruption: Interruption, call: fn()) {
   }
 }
 
-// How a driver or an action waits.
-type Manner = plainly | as_cleanup | as_cleanup_in_task | held_off
-
-// Returns whether the wait lasted the whole time.
-fn waits(manner: Manner, time: Duration) -> Bool {
-  match manner {
-    :plainly => sleeps(time)
-    :as_cleanup => as_cleanup(() => sleeps(time))
-    :as_cleanup_in_task => tasks.all(() => true, () => as_cleanup(() => sleeps(time))).1
-    :held_off => tasks.uncanceled(1h, () => sleeps(time))
-  }
-}
-
 // Ways for an action to spend a second, or to wait longer. Only `:checked` fails when it's
 // interrupted.
 type Work = sleep | checked | machine | two_tasks | own_timeout | long(Manner, Seconds)
@@ -71,8 +59,6 @@ SlowMachine is Machine {
 }
 
 with Machine = SlowMachine {}
-
-fn sleeps(time: Duration) -> Bool { tasks.sleep(time) is :woke }
 
 // Returns whether the work was really done.
 fn work(kind: Work) -> Bool {
@@ -199,22 +185,11 @@ test "a long wait is judged in the same way, however it's interrupted" {
   })
 }
 
-// A probe that takes a while, and may say anything if its wait is interrupted.
-type SlowProbe { manner: Manner, takes: Duration, has_reading: Bool, if_interrupted: Excuse }
-type Excuse = canceled | no_reading | reading
-
-SlowProbe is Probe {
-  fn measure(self) -> Probe.measure {
-    if waits(@manner, @takes) {
-      return if @has_reading { :ph(6.0) } else { :no_reading }
-    }
-
-    match @if_interrupted {
-      :canceled => :canceled
-      :no_reading => :no_reading
-      :reading => :ph(6.0)
-    }
-  }
+// What a driver says if its wait is interrupted.
+table Excuse | answer: Probe.measure {
+  canceled   | :canceled
+  no_reading | :no_reading
+  reading    | :ph(6.0)
 }
 
 // How long a reading may take and still count, if its driver waits in this manner.
@@ -230,7 +205,7 @@ fn time_allowed(manner: Manner, interruption: Interruption) -> Duration {
 test "a reading counts only if it's whole and in time, and only a fair chance earns blame" (
   interruption: Interruption,
   has_reading: Bool,
-  if_interrupted: Excuse,
+  excuse: Excuse,
 ) {
   sim.set_max_delay(0ms)
   manner = each(Manner.all)
@@ -242,7 +217,8 @@ test "a reading counts only if it's whole and in time, and only a fair chance ea
     :deadline(seconds) => seconds > 0
   }
 
-  with Probe = SlowProbe { manner, takes, has_reading, if_interrupted } {
+  answer: Probe.measure = if has_reading { :ph(6.0) } else { :no_reading }
+  with Probe = WaitingProbe { takes, manner, answer, if_interrupted: excuse.answer } {
     runs.keeping(() => {
       var batch = start([Line { is_ph_step: true, job: [] }])
       interrupt(interruption, () => batch.poll())

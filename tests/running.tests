@@ -5,6 +5,7 @@ import cheesemake { BatchClock, Board, FakeProbe, Probe }
 import runs
 import tasks
 import ./vat { FakeMachines, Machines, actions_for, minute, minutes, start, statuses }
+import ./waiting { WaitingProbe }
 
 with cheesemake, Machines = FakeMachines {}
 
@@ -226,18 +227,9 @@ test "a silent probe is reported again for the next step, after a reading by han
   })
 }
 
-// A probe that really waits. A careless one gives its reading even if the wait was interrupted.
-type SlowProbe { takes: Duration, is_careless: Bool }
-
-SlowProbe is Probe {
-  fn measure(self) -> Probe.measure {
-    if tasks.sleep(@takes) is :woke or @is_careless { :ph(6.0) } else { :canceled }
-  }
-}
-
 test "a probe has 5 seconds to answer" {
   takes = each(4900ms, 5100ms, forever)
-  with Probe = SlowProbe { takes, is_careless: each(false, true) } {
+  with Probe = WaitingProbe { takes, if_interrupted: each(:canceled, :ph(6.0)) } {
     runs.keeping(() => {
       var batch = start("drain: at pH 6.2, expected after 1h")
       before = Clock.monotonic()
@@ -252,37 +244,31 @@ test "a probe has 5 seconds to answer" {
   }
 }
 
-// A driver that waits as cleanup work, and is left with 0 if that's cut short.
-type HungProbe {}
-
-HungProbe is Probe {
-  fn measure(self) -> Probe.measure {
-    :ph(if as_cleanup(() => tasks.sleep(20s)) is :woke { 6.6 } else { 0 })
-  }
-}
-
-test "a reading that's cut short as cleanup work fires nothing" with Probe = HungProbe {} {
-  runs.keeping(() => {
-    var batch = start("drain: at pH 6.2, expected after 1h")
-    batch.poll()
-    expect Machines.operated == [] and statuses(batch.plan) == [:waiting]
-    expect Board.alerts == [:probe_silent("drain")]
-  })
-}
-
-// A driver that holds off its time limit.
-type StubbornProbe { takes: Duration }
-
-StubbornProbe is Probe {
-  fn measure(self) -> Probe.measure {
-    _ = tasks.uncanceled(forever, () => tasks.sleep(@takes))
-    :ph(6.1)
+test "a reading that's cut short as cleanup work fires nothing" {
+  // The driver is left with 0 if its wait is cut short.
+  with Probe = WaitingProbe {
+    takes: 20s,
+    manner: :as_cleanup,
+    answer: :ph(6.6),
+    if_interrupted: :ph(0),
+  } {
+    runs.keeping(() => {
+      var batch = start("drain: at pH 6.2, expected after 1h")
+      batch.poll()
+      expect Machines.operated == [] and statuses(batch.plan) == [:waiting]
+      expect Board.alerts == [:probe_silent("drain")]
+    })
   }
 }
 
 test "a probe that holds off its time limit still has only 5 seconds" {
   takes = each(4s, 7s, 60s)
-  with Probe = StubbornProbe { takes } {
+  with Probe = WaitingProbe {
+    takes,
+    manner: :held_off,
+    answer: :ph(6.1),
+    if_interrupted: :ph(6.1),
+  } {
     runs.keeping(() => {
       var batch = start("drain: at pH 6.2, expected after 1h")
       batch.poll()
@@ -308,7 +294,7 @@ test "a canceled reading isn't blamed on the probe, and still updates the plan" 
 }
 
 test "stopping the controller during a reading fires nothing, and doesn't blame the probe" {
-  with Probe = SlowProbe { takes: 3s, is_careless: each(false, true) } {
+  with Probe = WaitingProbe { takes: 3s, if_interrupted: each(:canceled, :ph(6.0)) } {
     runs.keeping(() => {
       var batch = start("drain: at pH 6.2, expected after 1h")
       BatchClock.advance(2h)
@@ -320,7 +306,7 @@ test "stopping the controller during a reading fires nothing, and doesn't blame 
 }
 
 test "a probe that hangs is reported, even if the controller's own deadline comes first" {
-  with Probe = SlowProbe { takes: forever, is_careless: each(false, true) } {
+  with Probe = WaitingProbe { takes: forever, if_interrupted: each(:canceled, :ph(6.0)) } {
     runs.keeping(() => {
       var batch = start("drain: at pH 6.2, expected after 1h")
       tasks.limit_waits(1s, () => batch.poll())
