@@ -1,12 +1,208 @@
-// Interrupts a controller's calls at every kind of moment, using only what it can import.
+// What a cancel or a deadline does to an action, a save and a reading. Examples of each come first,
+// and then tests that interrupt a controller's calls at every kind of moment.
 
-import cheesemake { ActionFailed, Actions, Batch, Board, Probe, Recipe, Step }
+import cheesemake {
+  Action, ActionFailed, Actions, Batch, BatchClock, Board, Probe, Recipe, Records, Step,
+}
 import runs
 import sim
 import tasks
+import ./vat { FakeMachines, Machines, minute, minutes, start, statuses }
 import ./waiting { Manner, WaitingProbe, sleeps, waits }
 
-with cheesemake
+with cheesemake, Machines = FakeMachines {}
+
+// Stops the controller that long into the call, once by a cancel and once by a deadline.
+fn tick_and_stop(edit batch: Batch, delay: Duration) {
+  if each(true, false) {
+    tasks.cancel_when(() => batch.tick(), () => { _ = tasks.sleep(delay) })
+  } else {
+    tasks.limit_waits(delay, () => batch.tick())
+  }
+}
+
+const drain_and_turn = "drain: after 0s\nturn: after 0s"
+
+fn actions_with_drain(take drain: Action) -> Actions {
+  var actions = Actions.new()
+  actions.register("drain", () => {
+    Machines.operate("drain")
+    drain()
+  })
+
+  actions.register("turn", () => Machines.operate("turn"))
+  actions
+}
+
+// Actions.
+
+test "an action that's interrupted isn't done, and the next one doesn't run" {
+  runs.keeping(() => {
+    var actions = Actions.new()
+    actions.register("stir", () => { _ = tasks.sleep(20m) })
+    actions.register("drain", () => Machines.operate("drain"))
+    var batch = Batch.start(Recipe.parse("stir: after 0s\ndrain: after 0s"), actions)
+    tick_and_stop(edit batch, 1s)
+    expect Machines.operated == []
+    expect statuses(batch.plan) == [:failed("it was interrupted"), :upcoming]
+    expect Board.alerts == [:action_failed("stir", "it was interrupted")]
+
+    batch.retry("stir")
+    expect Machines.operated == ["drain"] and batch.is_finished()
+  })
+}
+
+test "an action that holds off a cancel, and finishes within 5 seconds of it, is done" {
+  runs.keeping(() => {
+    var actions = Actions.new()
+    actions.register("cut", () => { _ = tasks.uncanceled(1m, () => tasks.sleep(5900ms)) })
+    var batch = Batch.start(Recipe.parse("cut: after 0s"), actions)
+    tick_and_stop(edit batch, 1s)
+    expect batch.is_finished() and Board.alerts == []
+  })
+}
+
+test "an action that's cut short as cleanup work is in doubt, until it's retried" {
+  runs.keeping(() => {
+    BatchClock.time = minute(0)
+    actions = actions_with_drain(() => { _ = waits(:as_cleanup, 20s) })
+    var batch = Batch.start_saving(Recipe.parse(drain_and_turn), actions, Records.save)
+    tick_and_stop(edit batch, 2s)
+    expect Machines.operated == ["drain"] and statuses(batch.plan) == [:in_doubt, :upcoming]
+    expect Board.alerts == [:step_in_doubt("drain", minute(0), minute(0))]
+
+    if each(true, false) {
+      batch = Batch.resume(Records.saved.last() else "", actions, Records.save)
+    }
+
+    batch.tick()
+    expect Machines.operated == ["drain"] and batch.step_in_doubt() == "drain"
+
+    batch.retry("drain")
+    expect Machines.operated == ["drain", "drain", "turn"] and batch.is_finished()
+  })
+}
+
+test "an action whose cleanup work finishes in time is done" {
+  runs.keeping(() => {
+    actions = actions_with_drain(() => { _ = waits(:as_cleanup, 4s) })
+    var batch = Batch.start_saving(Recipe.parse(drain_and_turn), actions, Records.save)
+    tick_and_stop(edit batch, 2s)
+    expect Machines.operated == ["drain", "turn"] and batch.is_finished() and Board.alerts == []
+  })
+}
+
+test "an action that holds off a stop for longer is in doubt, and can be confirmed" {
+  runs.keeping(() => {
+    BatchClock.time = minute(0)
+    actions = actions_with_drain(() => {
+      _ = tasks.uncanceled(1m, () => tasks.sleep(30s))
+      BatchClock.advance(30s)
+    })
+
+    var batch = if each(true, false) {
+      Batch.start_saving(Recipe.parse(drain_and_turn), actions, Records.save)
+    } else {
+      Batch.start(Recipe.parse(drain_and_turn), actions)
+    }
+
+    tick_and_stop(edit batch, 2s)
+    expect batch.step_in_doubt() == "drain" and batch.failed_step() is none
+    expect Board.alerts == [:step_in_doubt("drain", minute(0), minute(0))]
+    expect Board.plans.last() == batch.plan and statuses(batch.plan) == [:in_doubt, :upcoming]
+
+    batch.confirm("drain", each(none, minute(0)))
+    expect Machines.operated == ["drain", "turn"] and batch.is_finished()
+  })
+}
+
+// Saves.
+
+fn save_slowly(record: Str) {
+  if tasks.sleep(1s) is :woke { Records.save(record) }
+}
+
+test "an action's end is saved even if the controller is stopping" {
+  runs.keeping(() => {
+    var actions = Actions.new()
+    actions.register("stir", () => { _ = tasks.sleep(20m) })
+    var batch = Batch.start_saving(Recipe.parse("stir: after 0s"), actions, save_slowly)
+    tick_and_stop(edit batch, 10s)
+    expect Records.saved.size == 3 and not batch.needs_saving()
+    expect Board.alerts == [:action_failed("stir", "it was interrupted")]
+  })
+}
+
+test "long after a stop, a save has to hold off the cancel too, or it counts as failed" {
+  runs.keeping(() => {
+    var actions = Actions.new()
+    actions.register("cut", () => { _ = tasks.uncanceled(2m, () => tasks.sleep(1m)) })
+    holds_off = each(true, false)
+    var batch = Batch.start_saving(Recipe.parse("cut: after 0s"), actions, record => {
+      if holds_off { tasks.uncanceled(30s, () => save_slowly(record)) } else { save_slowly(record) }
+    })
+
+    tick_and_stop(edit batch, 10s)
+    expect batch.step_in_doubt() == "cut" and batch.needs_saving() == not holds_off
+    expect Records.saved.size == if holds_off { 3 } else { 2 }
+    expect Board.alerts[0] is :step_in_doubt("cut", _, _)
+    expect Board.alerts[1..].list()
+      == if holds_off { [] } else { [:save_failed("it was interrupted")] }
+  })
+}
+
+test "a save that's cut short as cleanup work, and still returns, is taken at its word" {
+  runs.keeping(() => {
+    var batch = Batch.start_saving(
+      Recipe.parse(drain_and_turn),
+      actions_with_drain(() => {}),
+      _ => { _ = waits(:as_cleanup, 20s) },
+    )
+
+    tick_and_stop(edit batch, 2s)
+    expect Machines.operated == ["drain"] and not batch.needs_saving()
+
+    // The action came too long after the stop to be sure of.
+    expect Board.alerts.size == 1 and batch.step_in_doubt() == "drain"
+  })
+}
+
+// Readings.
+
+test "a canceled reading isn't blamed on the probe, and still updates the plan" {
+  runs.keeping(() => {
+    var batch = start("drain: at pH 6.2, expected after 1h")
+    BatchClock.advance(2h)
+    Probe.measure.answer_next(:canceled)
+    batch.poll()
+    expect Board.alerts == [] and Machines.operated == []
+    expect Board.plans.map(minutes) == [[60], [120]]
+  })
+}
+
+test "stopping the controller during a reading fires nothing, and doesn't blame the probe" {
+  with Probe = WaitingProbe { takes: 3s, if_interrupted: each(:canceled, :ph(6.0)) } {
+    runs.keeping(() => {
+      var batch = start("drain: at pH 6.2, expected after 1h")
+      BatchClock.advance(2h)
+      tasks.cancel_when(() => batch.poll(), () => { _ = tasks.sleep(1s) })
+      expect Machines.operated == [] and minutes(batch.plan) == [120]
+      expect Board.alerts == []
+    })
+  }
+}
+
+test "a probe that hangs is reported, even if the controller's own deadline comes first" {
+  with Probe = WaitingProbe { takes: forever, if_interrupted: each(:canceled, :ph(6.0)) } {
+    runs.keeping(() => {
+      var batch = start("drain: at pH 6.2, expected after 1h")
+      tasks.limit_waits(1s, () => batch.poll())
+      expect Board.alerts == [:probe_silent("drain")] and Machines.operated == []
+    })
+  }
+}
+
+// Every kind of moment.
 
 // There are few values, so that an interruption often comes just as a wait ends.
 type Seconds = Int where 0 <= it <= 4
@@ -40,31 +236,31 @@ fn interrupt(interruption: Interruption, call: fn()) {
 
 // Ways for an action to spend a second, or to wait longer. Only `:checked` fails when it's
 // interrupted.
-type Work = sleep | checked | machine | two_tasks | own_timeout | long(Manner, Seconds)
+type Work = sleep | checked | pump | two_tasks | own_timeout | long(Manner, Seconds)
 type Job = List<Work> where it.size <= 3
 
 data Line { is_ph_step: Bool, job: Job }
 type Lines = List<Line> where 1 <= it.size <= 4
 
-port Machine {
+port Pump {
   operate() within 10s -> finished
 }
 
-type SlowMachine {}
+type SlowPump {}
 
-SlowMachine is Machine {
-  fn operate(self) -> Machine.operate {
+SlowPump is Pump {
+  fn operate(self) -> Pump.operate {
     if sleeps(1s) { :finished } else { :canceled }
   }
 }
 
-with Machine = SlowMachine {}
+with Pump = SlowPump {}
 
 // Returns whether the work was really done.
 fn work(kind: Work) -> Bool {
   match kind {
     :sleep | :checked => sleeps(1s)
-    :machine => Machine.operate() is :finished
+    :pump => Pump.operate() is :finished
     :two_tasks => tasks.all(() => sleeps(500ms), () => sleeps(1s)) == (true, true)
     // An action's own time limit is part of its work, and no interruption.
     :own_timeout => {
@@ -113,7 +309,7 @@ fn act(step: Int, job: Job) {
   if has_noticed { fail ActionFailed { reason: "cut off" } }
 }
 
-fn start(lines: [Line]) -> Batch {
+fn start_jobs(lines: [Line]) -> Batch {
   var steps = List<Step>(), actions = Actions.new()
   for index, line in lines {
     trigger: cheesemake.Trigger = if line.is_ph_step { :at_ph(6.2, 1h) } else { :after(0s) }
@@ -159,7 +355,7 @@ test "a step is done exactly when all its work is known to be" (
   sim.set_max_delay(0ms)
   Probe.ph = 6.0
   runs.keeping(() => {
-    var batch = start(lines)
+    var batch = start_jobs(lines)
     for interruption in calls {
       interrupt(interruption, () => carry_on(edit batch))
       check(batch)
@@ -179,7 +375,7 @@ test "a long wait is judged in the same way, however it's interrupted" {
   interruption = each(Interruption.cancel(seconds), :deadline(seconds), :cleaning_up(seconds))
   long = Line { is_ph_step: false, job: [:long(each(Manner.all), each(0..=4))] }
   runs.keeping(() => {
-    var batch = start([long, Line { is_ph_step: false, job: [] }])
+    var batch = start_jobs([long, Line { is_ph_step: false, job: [] }])
     interrupt(interruption, () => batch.tick())
     check(batch)
   })
@@ -220,7 +416,7 @@ test "a reading counts only if it's whole and in time, and only a fair chance ea
   answer: Probe.measure = if has_reading { :ph(6.0) } else { :no_reading }
   with Probe = WaitingProbe { takes, manner, answer, if_interrupted: excuse.answer } {
     runs.keeping(() => {
-      var batch = start([Line { is_ph_step: true, job: [] }])
+      var batch = start_jobs([Line { is_ph_step: true, job: [] }])
       interrupt(interruption, () => batch.poll())
       gave_reading = has_reading and is_in_time
       expect Journal.runs.size == if gave_reading { 1 } else { 0 }

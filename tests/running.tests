@@ -150,37 +150,6 @@ test "a retry has to name its step exactly" {
   })
 }
 
-test "an action that's interrupted isn't done, and the next one doesn't run" {
-  runs.keeping(() => {
-    var actions = Actions.new()
-    actions.register("stir", () => { _ = tasks.sleep(20m) })
-    actions.register("drain", () => Machines.operate("drain"))
-    var batch = Batch.start(Recipe.parse("stir: after 0s\ndrain: after 0s"), actions)
-    if each(true, false) {
-      tasks.cancel_when(() => batch.tick(), () => { _ = tasks.sleep(1s) })
-    } else {
-      tasks.limit_waits(1s, () => batch.tick())
-    }
-
-    expect Machines.operated == []
-    expect statuses(batch.plan) == [:failed("it was interrupted"), :upcoming]
-    expect Board.alerts == [:action_failed("stir", "it was interrupted")]
-
-    batch.retry("stir")
-    expect Machines.operated == ["drain"] and batch.is_finished()
-  })
-}
-
-test "an action that holds off a cancel, and finishes within 5 seconds of it, is done" {
-  runs.keeping(() => {
-    var actions = Actions.new()
-    actions.register("cut", () => { _ = tasks.uncanceled(1m, () => tasks.sleep(5900ms)) })
-    var batch = Batch.start(Recipe.parse("cut: after 0s"), actions)
-    tasks.cancel_when(() => batch.tick(), () => { _ = tasks.sleep(1s) })
-    expect batch.is_finished() and Board.alerts == []
-  })
-}
-
 test "polling reads the probe only while a step waits for it" {
   runs.keeping(() => {
     var batch = start("stir: after 5m\ndrain: at pH 6.2, expected after 1h")
@@ -278,39 +247,6 @@ test "a probe that holds off its time limit still has only 5 seconds" {
         expect Machines.operated == [] and statuses(batch.plan) == [:waiting]
         expect Board.alerts == [:probe_silent("drain")]
       }
-    })
-  }
-}
-
-test "a canceled reading isn't blamed on the probe, and still updates the plan" {
-  runs.keeping(() => {
-    var batch = start("drain: at pH 6.2, expected after 1h")
-    BatchClock.advance(2h)
-    Probe.measure.answer_next(:canceled)
-    batch.poll()
-    expect Board.alerts == [] and Machines.operated == []
-    expect Board.plans.map(minutes) == [[60], [120]]
-  })
-}
-
-test "stopping the controller during a reading fires nothing, and doesn't blame the probe" {
-  with Probe = WaitingProbe { takes: 3s, if_interrupted: each(:canceled, :ph(6.0)) } {
-    runs.keeping(() => {
-      var batch = start("drain: at pH 6.2, expected after 1h")
-      BatchClock.advance(2h)
-      tasks.cancel_when(() => batch.poll(), () => { _ = tasks.sleep(1s) })
-      expect Machines.operated == [] and minutes(batch.plan) == [120]
-      expect Board.alerts == []
-    })
-  }
-}
-
-test "a probe that hangs is reported, even if the controller's own deadline comes first" {
-  with Probe = WaitingProbe { takes: forever, if_interrupted: each(:canceled, :ph(6.0)) } {
-    runs.keeping(() => {
-      var batch = start("drain: at pH 6.2, expected after 1h")
-      tasks.limit_waits(1s, () => batch.poll())
-      expect Board.alerts == [:probe_silent("drain")] and Machines.operated == []
     })
   }
 }

@@ -1,8 +1,7 @@
-// When a batch saves, and what it does if it can't.
+// When a batch saves, and what it does if it can't. Saves during a stop are in interruptions.tests.
 
 import cheesemake { Actions, Alert, Batch, BatchClock, Board, Probe, Recipe, Records, SaveFailed }
 import runs
-import tasks
 import ./vat { FakeMachines, Machines, actions_except, minute, minutes, statuses }
 import ./vat { start_saving, start_to_rennet, tick_at }
 
@@ -132,48 +131,6 @@ test "the maker sees an outcome without waiting for its save" {
 
     batch.tick()
     expect Records.saved == ["no plan", "waiting", "done"]
-  })
-}
-
-fn save_slowly(record: Str) {
-  if tasks.sleep(1s) is :woke { Records.save(record) }
-}
-
-// Stops the controller 10 s into the call.
-fn tick_and_stop(edit batch: Batch) {
-  if each(true, false) {
-    tasks.cancel_when(() => batch.tick(), () => { _ = tasks.sleep(10s) })
-  } else {
-    tasks.limit_waits(10s, () => batch.tick())
-  }
-}
-
-test "an action's end is saved even if the controller is stopping" {
-  runs.keeping(() => {
-    var actions = Actions.new()
-    actions.register("stir", () => { _ = tasks.sleep(20m) })
-    var batch = Batch.start_saving(Recipe.parse("stir: after 0s"), actions, save_slowly)
-    tick_and_stop(edit batch)
-    expect Records.saved.size == 3 and not batch.needs_saving()
-    expect Board.alerts == [:action_failed("stir", "it was interrupted")]
-  })
-}
-
-test "long after a stop, a save has to hold off the cancel too, or it counts as failed" {
-  runs.keeping(() => {
-    var actions = Actions.new()
-    actions.register("cut", () => { _ = tasks.uncanceled(2m, () => tasks.sleep(1m)) })
-    holds_off = each(true, false)
-    var batch = Batch.start_saving(Recipe.parse("cut: after 0s"), actions, record => {
-      if holds_off { tasks.uncanceled(30s, () => save_slowly(record)) } else { save_slowly(record) }
-    })
-
-    tick_and_stop(edit batch)
-    expect batch.step_in_doubt() == "cut" and batch.needs_saving() == not holds_off
-    expect Records.saved.size == if holds_off { 3 } else { 2 }
-    expect Board.alerts[0] is :step_in_doubt("cut", _, _)
-    expect Board.alerts[1..].list()
-      == if holds_off { [] } else { [:save_failed("it was interrupted")] }
   })
 }
 
