@@ -118,6 +118,7 @@ expect "{BadLine { line_number: 3, problem: :bad_gap("40") }}"
 test "each problem says what to mend" {
   expect "{BadRecipe.no_steps}" == "the recipe has no steps"
   expect "{BadRecipe.unnamed_step}" == "a step has no name"
+  expect "{BadRecipe.repeated_name("cut")}" == `two steps are named "cut"`
   expect "{BadLine { line_number: 1, problem: :not_a_step }}"
     == `line 1: write "NAME: after 10m" or "NAME: at pH 6.2, expected after 1h"`
   expect "{BadLine { line_number: 2, problem: :bad_ph("62") }}"
