@@ -1,10 +1,46 @@
 # cheesemake
 
-A Stet package that runs a batch of cheese from a recipe. Each step waits either for a fixed time after the step before it, or for the curd's pH to fall to a target, and then runs the action that your controller registered for it. When a target arrives early or late, the later steps move with it, and the maker sees the new plan at once. A batch can save its progress, and so survive a restart.
+This is a Stet package for the program that controls a creamery's vats. It runs a batch of cheese from a recipe. Each step waits either for a fixed time or for the curd's pH to fall to a target, and then runs the action that your controller gave it, such as starting the cutter or telling a worker to turn the moulds. When a target arrives early or late, the later steps move with it, and the cheese maker sees the new plan at once. A batch can also save its progress, and so survive a restart.
 
-Add it to your controller with `stet add PATH/TO/THIS/FOLDER creamery/cheesemake`. Below its entry in your package.stet, put `may use tasks`, which lets it see that an action was interrupted, and `may use Clock`, for its real clock and to time the probe. For a whole make on a pretend vat, see demo/main.stet, which `stet run demo/main.stet` runs.
+## Recipes and plans
 
-## A controller
+A recipe has one step on each line, and each step has a name of its own. Blank lines and lines that begin with # are skipped. This is demo/cheddar.recipe:
+
+```recipe
+# A short cheddar make, from when the culture goes in.
+add rennet: at pH 6.5, expected after 1h
+cut: after 40m
+stir: after 5m
+drain: at pH 6.1, expected after 1h
+turn: after 15m
+turn again: after 15m
+```
+
+A timed step, such as the cut, waits for its *gap*. That counts from when the step before it finished, or for the first step, from the start of the batch. A pH step, such as the drain, waits for a reading at or below its target, however long that takes. Its "expected after" is only an estimate for the plan.
+
+The *plan* gives each step's time in hours and minutes since the start, how far it has moved, and its status. In this folder, `stet run demo/main.stet` makes that cheddar in a pretend vat, in an instant. The milk reaches pH 6.5 a quarter of an hour early, and the plan becomes:
+
+```text
+0:45  add rennet  15 min early  running
+1:25  cut         15 min early  upcoming
+1:30  stir        15 min early  upcoming
+2:30  drain       15 min early  upcoming, at pH 6.10
+2:45  turn        15 min early  upcoming
+3:00  turn again  15 min early  upcoming
+```
+
+## Running a batch
+
+Make a project for your controller, and add the package to it. The last command lets the package use the real clock, time the probe and see that an action was interrupted.
+
+```sh
+stet new controller tool empty
+cd controller
+stet add PATH/TO/THIS/FOLDER creamery/cheesemake
+echo "  may use Clock, tasks" >> package.stet
+```
+
+A controller registers an action for each step, and provides three ports. `BatchClock` gives the time, `Probe` measures the pH, and `Board` shows plans and alerts to the maker. Save this as src/main.stet:
 
 ```stet
 import creamery/cheesemake { ActionFailed, Actions, Alert, Batch, Plan, Recipe, SteadyClock }
@@ -12,7 +48,6 @@ import creamery/cheesemake { BatchClock, Board, Probe }
 import runs
 import tasks
 
-// A pH step's "expected after" is only for the plan. Lines that begin with # are comments.
 const recipe = """
   drain: at pH 6.2, expected after 1h30m
   turn: after 5s
@@ -56,34 +91,52 @@ fn main() {
 }
 ```
 
+Run it with `stet run src/main.stet`, which takes about six seconds. Its probe finds the curd sour enough at the first poll, so both steps come early. It prints the plan each time that it changes:
+
+```text
+1:30  drain  on time  waiting for pH 6.20
+1:30  turn   on time  upcoming
+
+0:00  drain  89 min early  running
+0:00  turn   89 min early  upcoming
+
+0:00  drain  89 min early  done
+0:00  turn   89 min early  waiting
+
+0:00  drain  89 min early  done
+0:00  turn   89 min early  running
+
+Please turn the moulds.
+0:00  drain  89 min early  done
+0:00  turn   89 min early  done
+```
+
 | Call | What it does |
 |-|-|
-| `Recipe.parse(text)`, `Recipe.new(steps)` | Loads a recipe. Each step needs a name of its own. |
-| `actions.register(step, action)` | Gives a step its action, which may use ports and wait. The step completes when the action returns, unless it was interrupted or is in doubt. |
-| `Batch.start(recipe, actions)` | Starts a batch. It fails if a step has no action. |
-| `Batch.start_saving(recipe, actions, save)` | The same, for a batch that gives its record to your function `save`. It also fails if the first save does. |
-| `Batch.resume(record, actions, save)` | Carries on from a record. It fails if that's damaged or a step has no action, or with `ClockBehind` if the clock is earlier than when it was saved. |
+| `Recipe.parse(text)`, `Recipe.new(steps)` | Loads a recipe from text, or from a list of steps. |
+| `actions.register(step, action)` | Gives a step its action, which may use ports and wait. |
+| `Batch.start(recipe, actions)` | Starts a batch, and runs nothing yet. It fails if a step has no action. |
 | `batch.tick()` | Reads the clock, and runs the timed steps that are due. |
-| `batch.feed_ph(ph)` | The same, with a reading that was just taken. |
-| `batch.poll()` | The same, and reads the `Probe` itself if a step is waiting for a pH. |
-| `batch.failed_step()`, `batch.retry(step)` | Names the step whose action failed, and runs that action again. |
-| `batch.step_in_doubt()` | Names the step whose action may or may not have finished. It can be retried or confirmed. |
-| `batch.confirm(step, finished)` | Marks that step done without running its action. Leave out the time for "now". |
-| `batch.correct(step, finished)` | Says when a step that's done really finished. It fails with `BadCorrection` if that can't be accepted. |
-| `batch.needs_saving()` | Says whether an outcome or a correction is still to be saved, which each tick tries again. |
-| `batch.plan` | Each step's status, time and shift, as last sent to `Board.show`. |
+| `batch.feed_ph(ph)` | Does the same, with a reading that was just taken. |
+| `batch.poll()` | Does the same, and reads the `Probe` itself if a step is waiting for a pH. |
+| `batch.plan` | Holds each step's status, time and shift, as last sent to `Board.show`. |
+| `batch.is_finished()` | Says whether every step is done. |
 
-Actions run inside those calls, so give each vat's batch a task of its own. Give it its own `with`, `runs.keeping` and `Actions` too: an action uses the ports from where it was registered, so a shared one would drive the same machines for every vat.
+Actions run inside those calls, so give each vat's batch a task of its own. Give it its own `with`, `runs.keeping` and `Actions` too. An action uses the ports from where it was registered, so a shared one would drive the same machines for every vat. Your actions, your providers and your function for saving mustn't themselves drive a batch, read the `Probe` or call `Board.show`.
 
-A failed action doesn't fail the call. It goes to `Board.alert`, and the batch waits for a retry. An action also counts as failed if a cancel or a deadline of your task's cut one of its waits short, even though it returned. So put a time limit on a wait inside the action, and not around the call.
+### When an action fails
 
-Work inside `as_cleanup` goes on for 5 seconds after a cancel or a deadline, and the package can't see whether it was then cut short. So **an action that returns 5 seconds or more after a cancel or a deadline leaves its step in doubt,** unless it counts as failed. That includes one that finished inside `tasks.uncanceled`, and one that began that late. The board gets an alert, and the batch waits for the maker to retry or confirm the step, whether or not it saves.
+The package takes an action that returns at its word. So one whose machine refuses, or outlasts the action's own time limit, has to fail with `ActionFailed`. That doesn't fail your call. The board gets an alert, and the batch waits. `batch.failed_step()` names the step, and `batch.retry(step)` runs its action again at once, with no need for a new reading.
 
-A polled reading that took over 5 seconds, or was cut short, fires nothing, and unless the controller is stopping, the board is told that the probe is silent. That holds even if the driver waits inside `as_cleanup` or `tasks.uncanceled`, though the poll then lasts as long as the driver does. A driver that gives up sooner, by a time limit of its own, has to answer `:no_reading`.
+An action that panics isn't reported to the board. The panic passes up through your call, and the batch is lost unless it was saving. To have it reported, do the action's work in `tasks.isolated`, and fail with `ActionFailed` if that's stopped.
 
-## Correcting a step's time
+### When the probe is silent
 
-An action that only tells a worker what to do returns before the work is done. If the rennet went in eight minutes after the telling, call `batch.correct("rennet", batch.plan.rows[0].at + 8m)`. The next gap then counts from that time, and the maker sees the new plan at once. The time is on the plan's clock, `BatchClock.now()`, which may be behind the computer's (see Clocks). A correction runs no action, so a step that's due waits for the next tick, reading or poll.
+One reading at or below the target fires a step, so filtering a noisy probe is your controller's job. A driver that has no true reading, or gives up by a time limit of its own, has to answer `:no_reading`. A polled reading that took over 5 seconds, or was cut short, counts as none. In each case the step goes on waiting, and the board is told that the probe is silent. `feed_ph` still works, for a reading taken by hand.
+
+### When a step really finished later
+
+An action that only tells a worker what to do returns before the work is done. If the rennet went in eight minutes after the telling, call `batch.correct("rennet", batch.plan.rows[0].at + 8m)`. The next gap then counts from that time, and the maker sees the new plan at once. A correction runs no action, so a step that's due waits for the next tick, reading or poll.
 
 A step can be corrected more than once. A correction that's refused changes nothing, and gives one of these reasons:
 
@@ -92,40 +145,15 @@ A step can be corrected more than once. A correction that's refused changes noth
 | `not_done` | The step isn't done, or isn't in the recipe. One that's in doubt has to be confirmed first. |
 | `too_early` | The time is before the one that the plan has for the step. So a correction can't be undone. |
 | `too_late` | The time is later than now. |
-| `too_close` | The next step has begun, and would be left short of its gap, or if it's a pH step, ahead of this one. That's measured to when it finished, to now if it has failed, or to when it began if it's in doubt. If both steps really finished later, correct the later one first. |
+| `too_close` | The next step has begun, and would be left short of its gap, or if it's a pH step, ahead of this one. If both steps really finished later, correct the later one first. |
 
-## Testing your controller
+For `too_close`, the gap is measured to when the next step finished, to now if it has failed, or to when it began if it's in doubt. So a slow action can hide a short gap, since a cut that ran from 1:30 to 1:40 counts as 1:40.
 
-`with cheesemake` gives a test a clock that it moves by hand, a probe that it sets, and a board that keeps its `plans` and `alerts`. It also gives `Records.save` for a batch to save to, which keeps each record in `Records.saved`, and fails while `Records.failure` holds a reason.
+## Saving and resuming
 
-```stet
-import creamery/cheesemake { Records }
+`Batch.start_saving(recipe, actions, save)` starts a batch that gives its *record* to your function `save`. The record is one line of text, and includes the recipe. After a restart, `Batch.resume(record, actions, save)` carries on from it. Resuming is refused if the record is damaged, if a step has no action, or with `ClockBehind` if the clock is earlier than when the record was saved.
 
-test "the turn moves with an early drain" with cheesemake {
-  runs.keeping(() => {
-    var batch = start_batch()
-    BatchClock.advance(1h)
-    Probe.ph = 6.2
-    batch.poll()
-    expect batch.plan.rows[1].shift() == -30m and Board.alerts.is_empty()
-  })
-}
-
-test "a step waits while the disk is full" with cheesemake {
-  runs.keeping(() => {
-    var actions = Actions.new()
-    actions.register("turn", () => {})
-    var batch = Batch.start_saving(Recipe.parse("turn: after 0s"), actions, Records.save)
-    Records.failure = "the disk is full"
-    batch.tick()
-    expect not batch.is_finished() and Records.saved.size == 1
-  })
-}
-```
-
-## A controller that saves and resumes
-
-Run this with the argument `start` to begin a batch, which it refuses if the record is already there. With no argument it resumes, and stops with the reason if it can't find the record. So have whatever restarts it run it with no argument.
+This controller does both. Run it with the argument `start` to begin a batch, which it refuses if the record is already there. With no argument it resumes, and stops with the reason if it can't find the record. So have whatever restarts it run it with no argument. The package touches no files itself, so it's your own program that needs `may edit batch-17.record` in its limits.
 
 ```stet
 import creamery/cheesemake { Actions, Alert, Batch, Plan, Recipe, SaveFailed, SteadyClock }
@@ -197,28 +225,69 @@ fn main() {
 }
 ```
 
-The package touches no files itself, so it's your own program that needs `may edit batch-17.record` in its limits. The record is one line of text, and includes the recipe. It's saved at the start, before each action, after it, and after a confirmation or a correction. An action isn't called until the save before it has worked, and the maker gets one alert while saves are failing.
+A batch saves at the start, before each action, after it, and after a confirmation or a correction. If the first save fails, the batch is refused. An action isn't called until the save before it has worked. Any other save that fails is tried again at each tick, reading or poll, so keep ticking while `batch.needs_saving()` is true, even once the batch has finished. The maker gets one alert while saves are failing.
 
-If the controller died during an action, or before its end was saved, that step is `IN DOUBT` on resuming. The batch waits for the maker to look at the vat, and then to retry the step or confirm that it was finished.
+### A step in doubt
 
-The package can't check these limits, so your controller has to keep to them:
+If the controller died or panicked during an action, or before its end was saved, nobody knows whether the work was done. On resuming, that step is `IN DOUBT`, the board gets an alert, and `batch.step_in_doubt()` names it. The batch waits for the maker to look at the vat. `batch.retry(step)` then runs the action again, or `batch.confirm(step, finished)` marks the step done without running it. The time has to be from when the step began up to now. Leave it out to mean now.
+
+### Limits on a controller that saves
+
+The package can't check these, so your controller has to keep to them:
 
 - **Start a batch only when the maker says to,** and never because its record can't be found.
 - **Resume only the latest record.** An older one, such as a backup, repeats the steps since.
 - **Resume it only once** at each restart, when the batch that saved it is gone. Two batches from one record would both run the remaining actions.
 - **Use a clock that's right.** Resuming is refused if the clock is earlier than when the record was saved. But a wrong clock, ahead or behind, can't always be noticed, and can cut a gap short. So wait until the computer's time has been set before you start or resume a batch.
-- **`save` may return only once the record is safe.** If it fails, it has to leave the old record or the new one whole, and mustn't write it later. The package gives it no time limit, and the batch waits for it. A cancel or a deadline leaves it 5 seconds, unless it uses `tasks.uncanceled` as above. If a wait of its own inside `as_cleanup` is cut short, it has to fail, since one that returns is taken at its word.
+- **`save` may return only once the record is safe.** If it fails, it has to leave the old record or the new one whole, and mustn't write it later. The package gives it no time limit, and the batch waits for it.
 
 ## Clocks
 
-`BatchClock` gives two times. A running batch goes by `now`, and a record goes by `wall`, which is the computer's time. `SteadyClock`'s `now` begins at the computer's time, and then counts only the time that it's awake.
+`BatchClock` gives two times. A running batch goes by `now`, which mustn't jump, and a record goes by `wall`, which is the computer's time. `SteadyClock` is the real clock. Its `now` begins at the computer's time, and then counts only the time that the computer is awake.
 
-- **While a controller keeps running, neither sleep nor setting the time forward counts toward a gap.** If the computer sleeps for 25 minutes during one, the step runs 25 minutes late, and the plan doesn't show it. So keep it awake during a batch.
-- **While the computer's time is right, no restart shortens a gap.** All the time since the last save counts, including sleep. Resuming puts all the plan's times on the new `now` together, so after a sleep they move, but the hours and minutes since the start stay the same.
-- **The time of a correction or a confirmation is on `BatchClock.now()`,** as the plan's times are. After a sleep that's behind `Clock.now()`, so work it out from `BatchClock.now()` or the plan, and not from the computer's time.
-- **A clock of your own has to add a `wall` method.** If its `now` keeps to the real date and time, write `fn wall(self) -> Moment { @now() }`. If it can fall behind, as in a sleep, return `Clock.now()`. Your controller needs the grant `may use Clock` even so, if it calls `poll`.
+- **Keep the computer awake during a batch.** While a controller keeps running, neither sleep nor setting the time forward counts toward a gap. If the computer sleeps for 25 minutes during one, the step runs 25 minutes late, and the plan doesn't show it.
+- **Work out the time of a correction or a confirmation from the plan, or from `BatchClock.now()`.** After a sleep, those are behind the computer's time.
+- **A clock of your own needs both methods.** If its `now` keeps to the real date and time, write `fn wall(self) -> Moment { @now() }`. If it can fall behind, as in a sleep, return `Clock.now()`. A controller that calls `poll` has to grant `may use Clock` whichever clock it has.
 
-Records from before there was a `wall` still resume, with their times taken as the computer's. So one that was saved after a sleep can still cut its gap short.
+A restart counts all the time since the last save, including sleep, and while the computer's time is right, it never shortens a gap. Resuming puts all the plan's times on the new `now` together. So after a sleep they move, but the hours and minutes since the start stay the same.
+
+## Stopping the controller
+
+A cancel or a deadline of your task's ends its waits early. Work inside `as_cleanup` goes on for 5 seconds more, and the package can't see whether that was then cut short. So a stop has these effects:
+
+- **An action fails if one of its waits was cut short,** even though it returned. So put a time limit on a wait inside the action, and not around your call of the batch.
+- **Any other action that returns 5 seconds or more after the stop leaves its step in doubt,** whether or not the batch saves. That includes one that finished inside `tasks.uncanceled`, and one that began that late. The board gets an alert, and the maker retries or confirms the step.
+- **A save has 5 seconds,** unless it uses `tasks.uncanceled` as the example does. If a wait of its own inside `as_cleanup` is cut short, it has to fail, since one that returns is taken at its word.
+- **A reading that's cut short fires nothing.** The probe isn't reported as silent for it if the task was canceled, or if its deadline had passed before the probe was asked. A driver can't gain more than its 5 seconds by waiting inside `as_cleanup` or `tasks.uncanceled`, though the poll then lasts as long as the driver does.
+
+## Testing your controller
+
+`with cheesemake` gives a test a clock that it moves by hand, a probe that it sets, and a board that keeps its `plans` and `alerts`. It also gives `Records.save` for a batch to save to, which keeps each record in `Records.saved`, and fails while `Records.failure` holds a reason. To test the first controller above, save this as src/main.tests, and run `stet test`.
+
+```stet
+import creamery/cheesemake { Records }
+
+test "the turn moves with an early drain" with cheesemake {
+  runs.keeping(() => {
+    var batch = start_batch()
+    BatchClock.advance(1h)
+    Probe.ph = 6.2
+    batch.poll()
+    expect batch.plan.rows[1].shift() == -30m and Board.alerts.is_empty()
+  })
+}
+
+test "a step waits while the disk is full" with cheesemake {
+  runs.keeping(() => {
+    var actions = Actions.new()
+    actions.register("turn", () => {})
+    var batch = Batch.start_saving(Recipe.parse("turn: after 0s"), actions, Records.save)
+    Records.failure = "the disk is full"
+    batch.tick()
+    expect not batch.is_finished() and Records.saved.size == 1
+  })
+}
+```
 
 ## What's proved
 

@@ -7,15 +7,15 @@ package=$PWD
 scratch=$(mktemp -d)
 trap 'rm -rf "$scratch"' EXIT
 
-# Prints the README's Nth block of Stet code.
-example() {
-  awk -v n="$1" '/^```/ { inside = ($0 == "```stet" && ++seen == n); next } inside' \
+# Prints the README's block number $2, among those in the language $1.
+block() {
+  awk -v fence="\`\`\`$1" -v n="$2" '/^```/ { inside = ($0 == fence && ++seen == n); next } inside' \
     "$package/README.md"
 }
 
 # Expects the error code $1 when the function $2 is added to the controller.
 refused() {
-  { example 1; echo; echo "$2"; } > src/main.stet
+  { block stet 1; echo; echo "$2"; } > src/main.stet
   if stet check > "$scratch/out" 2>&1 || ! grep -q "error: $1:" "$scratch/out"; then
     cat "$scratch/out"
     echo "expected the error $1 for: $2"
@@ -23,12 +23,19 @@ refused() {
   fi
 }
 
-stet new "$scratch/controller" tool empty
-cd "$scratch/controller"
-stet add "$package" creamery/cheesemake
-echo "  may use Clock, tasks" >> package.stet
-example 1 > src/main.stet
-example 2 > src/main.tests
+# The recipe and the plan are the demo's.
+block recipe 1 | diff - demo/cheddar.recipe
+stet run demo/main.stet > "$scratch/demo"
+block text 1 > "$scratch/plan"
+awk -v RS= 'NR == 2' "$scratch/demo" | tail -n +2 | diff "$scratch/plan" -
+
+# The commands make a controller that prints what's shown, and passes its tests.
+cd "$scratch"
+eval "$(block sh 1 | sed 's|PATH/TO/THIS/FOLDER|"$package"|')"
+block stet 1 > src/main.stet
+stet run src/main.stet > "$scratch/out"
+{ block text 2; echo; } | diff - "$scratch/out"
+block stet 3 > src/main.tests
 stet test
 
 # A copy of a batch would run its remaining actions a second time.
@@ -40,7 +47,7 @@ refused private-field 'fn rewrite(edit batch: Batch) { batch.plan.rows.clear() }
 refused private-field 'fn empty(edit loaded: Recipe) { loaded.steps.clear() }'
 
 # The controller that saves is killed between its steps, and then neither repeats nor skips one.
-example 3 > src/main.stet
+block stet 2 > src/main.stet
 rm src/main.tests
 sed 's/^limits src.main.stet$/&\n  may edit batch-17.record/' package.stet > granted
 mv granted package.stet
