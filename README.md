@@ -291,56 +291,84 @@ test "a step waits while the disk is full" with cheesemake {
 
 ## What's proved
 
-These hold for recipes of any length, and for any order of calls. "Now" is the latest time that the batch has taken from `BatchClock.now`. Where a rule says that an action runs, a batch that saves still holds it back if the save before it fails.
+`stet prove` shows that these rules hold at each call, for recipes of any length and calls in any order. "Now" is the latest time that the batch has taken from `BatchClock.now`. Wherever a rule says that an action runs, a batch that saves first needs the save before it to work.
 
-- An action that has succeeded never runs again in that batch. One that has failed or is in doubt runs again only in a call of `retry` that names its step. Such a retry is never refused, and runs the action once.
-- No action runs before the one ahead of it has succeeded or been confirmed.
-- A step is marked done exactly when its action has succeeded, or it was in doubt and is confirmed, and it stays done. A failure is sent to the board, with its step and reason, and so is a step that its action leaves in doubt.
-- Each step gets the action that was registered under its name. `Batch.start` runs none, and is refused only if a step has no action.
-- A timed step waits its whole gap before it begins. That counts from when the action before it returned, or from the time that the maker has confirmed or corrected by then. The first gap counts from the start.
-- Each `tick`, `feed_ph`, `poll`, and accepted `retry` or `confirm` reads the clock, and runs the timed steps that are due.
-- Apart from a retry, a pH step runs exactly when a reading at or below its target is fed in or polled while the step is waiting. `poll` reads the probe only while a step is waiting for it, and doesn't count a reading that it finds was late or cut short. Finding that out is only tested.
-- A correction is accepted exactly when none of `BadCorrection`'s reasons applies. A refused one changes, shows and saves nothing.
-- An accepted correction gives its step the new time. It calls no action, brings no step forward, and changes no step's status and no other done step's time.
-- If the next step has already begun, a correction leaves it its whole gap, measured as for `too_close` above. That doesn't show that its action was called late enough: a cut that ran from 1:30 to 1:40 counts as 1:40.
-- In the plan, each upcoming step is exactly its recipe's gap after the one before it (up to the last time that a Moment can hold), and no unfinished step is before now. Each step's `first_planned` is what the recipe alone gives.
-- After starting, resuming and each of those calls that isn't refused, `batch.plan` is up to date, and is the last plan that the batch showed on the board. The board shows a step as running before its action is called.
+**Starting**
 - A list of steps is accepted as a recipe exactly when it isn't empty, and each step has a name of its own.
+- Starting a batch is refused exactly when a step has no action, or the first save fails. It runs no action, and gives each step the one that was registered under its name.
 
-And these hold for a batch that saves.
+**Actions**
+- No action runs before the step ahead of it is done, and one that has succeeded never runs again in that batch.
+- An action that has failed or is in doubt runs again only for a retry that names its step. Such a retry is always accepted, and runs the action once.
+- A step is done exactly when its action has succeeded or it has been confirmed, and it stays done.
+- The board is told of each action that fails, with its reason, and of each that leaves its step in doubt.
 
-- `Batch.start_saving` is refused exactly when a step has no action or the first save fails. Otherwise it has saved the new batch, and run nothing.
-- An action is called only if the last save worked, and said that this step had begun.
-- No record goes back on a step that was done, though a correction may make its time later. None has a step waiting whose action was called, or has one done that neither succeeded nor was confirmed.
-- After each call, a record with the batch's outcomes so far has been saved, or `needs_saving` is true.
-- An accepted correction tries one save, of a record that has the new time. `needs_saving` is then true exactly if that failed.
-- A record has the batch's times, all moved by the difference between `wall` and `now` as it's saved.
-- A record that's unchanged reads back as exactly what was saved. Resuming from it is refused if a step has no action, or `wall` is earlier than the record's time. That it's accepted otherwise is only tested.
-- Resuming runs no action and saves nothing. It keeps the recipe and a failure's reason, and carries on at the clock's time. If it's refused, it shows nothing.
-- Unless `now` had gone back, a restart adds to the time since the start, and since each done step, exactly what `wall` says has passed since the save.
+**Timing**
+- A timed step waits its whole gap before it begins. That counts from the start, from when the action before it returned, or from the time that the maker has confirmed or corrected by then.
+- Each tick, reading and poll, and each accepted retry or confirmation, reads the clock and runs the timed steps that are due.
+- A pH step that's waiting runs exactly when it's given a reading at or below its target. A poll asks the probe only while a step is waiting for it, and gives that step each reading that it doesn't judge to be late or cut short.
+
+**The plan**
+- After each call that's accepted, `batch.plan` is up to date, and is the last plan that the batch showed. The board shows a step as running before its action is called.
+- Each upcoming step is exactly its recipe's gap after the one before it, as far ahead as a Moment can go. No unfinished step is planned before now, and each step's `first_planned` is what the recipe alone gives.
+
+**Confirming and correcting**
+- A confirmation is accepted only if it names the step in doubt, and any time that it gives is from when that began up to now. It marks the step done at that time, or else now, without calling its action.
+- A correction is accepted exactly when none of `BadCorrection`'s reasons applies. It gives its step the new time, and leaves a next step that has begun its whole gap, measured as for `too_close`.
+- A correction calls no action, brings no step forward, and changes no step's status and no other done step's time.
+- A retry, a confirmation or a correction that's refused leaves the batch as it was. A refused correction also shows and saves nothing.
+
+**Saving**
+- A batch that saves has done so by the time that it starts. An action is called only if the last save worked, and said that this step had begun.
+- In every record, a step that was done is still done, and at no earlier a time. No record has a step waiting whose action was called, or has one done that neither succeeded nor was confirmed.
+- After each call, the batch's outcomes so far have been saved, or `needs_saving` is true. An accepted correction tries one save with the new time, and `needs_saving` is then true exactly if that failed.
+- A record has the batch's times, all moved by the difference between `wall` and `now`. If it's unchanged, it reads back as exactly what was saved.
+
+**Resuming**
+- Resuming is refused if a step has no action, or `wall` is earlier than the record's time, and then it shows nothing.
+- Resuming runs no action and saves nothing. It keeps the recipe and a failure's reason, and carries on at the clock's time.
 - A step that the record has as running is in doubt on resuming. The board is told of a step that's in doubt or has failed.
-- A confirmation is accepted only if it names the step in doubt, and any time that it gives is from when that began up to now. That every such confirmation is accepted is only tested.
-- An accepted confirmation marks its step done at that time, or else now, without calling its action. A refused one changes nothing.
-
-Each of those is about one call. That they add up to "nothing runs twice" and "a saved correction is kept" over a series of restarts is tested, and depends on the limits above.
+- If `now` wasn't behind the batch's time at the save, a restart adds exactly what `wall` says has passed to the time since the start, and since each done step.
 
 ### Where the proofs stop
 
-- A claim can't name a call of a stored function. So "an action runs" means a call of `StepActions.run`, a few lines in step_actions.stet. The compiler keeps every other file from calling an action directly. That `run` calls the right action once, passes on its failure, fails if it was interrupted and reports a doubt if it ended too long after a cancel, and that nothing else in that file calls one, is only tested.
-- In the same way, "a save" means a call of `Saver.save`, in savers.stet. That it gives the record to your function, even after a cancel, and fails if that fails or is interrupted outside `as_cleanup`, is only tested.
-- The proofs assume that your actions, your `save` and your providers don't themselves drive a batch, read the `Probe` or call `Board.show`.
-- They take your clock, your probe, your actions, your `save` and the maker's confirmations and corrections at their word. An action that returns uninterrupted and isn't in doubt has succeeded, so one whose machine refuses, or outlasts the action's own time limit, has to fail with `ActionFailed`.
-- An action that panics isn't reported to the board. The panic passes up through your call, and the batch is lost, unless it was saving. Then its step is in doubt on resuming. To report it instead, have the action do its work in `tasks.isolated`, and fail with `ActionFailed` if that's stopped.
+The proofs take your clock, your probe, your actions, your `save` and the maker at their word, and assume that your controller keeps to the limits on this page.
 
-### What's only tested
+A claim can't name a call of a stored function. So "an action runs" means a call of `StepActions.run`, and "a save" means a call of `Saver.save`. Each is a few lines, in step_actions.stet and savers.stet, and the compiler keeps every other file from going around them. What those two files do is only tested.
 
-- Reading a recipe from text, `Row.shift`, the printed table and the messages.
-- That a damaged record is refused. Its size and CRC-32 catch accidents, and not forgery.
-- Which reason a refused correction gives.
-- The time at which a step is said to have begun, if its action leaves it in doubt.
-- That an outcome's save is tried at once, that a failed one is tried again at each later tick, reading or poll, and that nothing else is saved.
-- The probe's limit of 5 seconds, the alerts for a silent probe and for failed saves, and that no other alert is raised.
-- That `SteadyClock` gives the right two times after a sleep.
-- The fakes, and batches that run in several tasks at once.
+## What's only tested
 
-tests/model.tests compares whole batches of up to 24 steps with a plain model, through failures, every kind of probe answer, a clock that goes back, failed saves, restarts, confirmations and corrections. tests/crashes.tests kills a controller in its saves and actions, and checks that steps ran once, in order and with their gaps, and that a saved correction was kept. tests/interruptions.tests cancels calls and gives them deadlines, and checks that a step is done exactly when all its work is known to be, that a reading counts only if it was whole and in time, and that only a probe that had its chance is blamed. tests/sleeping.tests mixes sleeps, corrections and restarts on the real clock, and times each gap by the wall. test/importer.sh runs the examples above in a new project, kills and restarts the one that saves, runs it with a record that's missing, damaged or already there, and checks that a controller can't copy a batch or reach its actions.
+- Over a whole series of restarts, nothing runs twice and a saved correction is kept. The proofs are about one call at a time.
+- `StepActions.run` calls the right action once, and nothing else in its file calls one. It passes on a failure, fails if the action was interrupted, and reports a doubt if the action ended too long after a stop. The time at which that step is said to have begun is right.
+- `Saver.save` gives the record to your function even after a cancel, and fails if that fails or is interrupted outside `as_cleanup`.
+- An outcome's save is tried at once, a failed one is tried again at each later tick, reading or poll, and nothing else is saved.
+- A damaged record is refused. Its size and CRC-32 catch accidents, and not forgery.
+- Resuming and confirming are refused only for the reasons on this page, and a refused correction gives the right reason.
+- A reading that took over 5 seconds, or was cut short, is noticed.
+- A silent probe and failed saves raise their alerts, and no other alert is raised.
+- `SteadyClock` gives the right two times after a sleep.
+- A recipe is read correctly from text, and `Row.shift`, the printed plan and the messages are right.
+- The fakes work, and so do batches that run in several tasks at once.
+
+## Working on the package
+
+Run `stet test --fix` after an edit. Before a change lands, run `stet prove --thorough`, and then `stet test --thorough --scripts`. NOTES.md has the rules that must always hold.
+
+cheesemake.stet lists what the package exports, and its parts. The ports are in clocks.stet, probes.stet and boards.stet, and `Batch` is in batch/. A batch leaves its decisions to schedules.stet, which is given the time and calls nothing.
+
+A private module's tests are beside it. The tests of whole batches are in tests/, and use only what a controller can import:
+
+| File | What it tests |
+|-|-|
+| running.tests | Starting a batch, the order and gaps of its steps, and the plans that it shows. |
+| retrying.tests | Actions that fail, and retries. |
+| polling.tests | Reading a probe that may be silent or slow. |
+| confirming.tests, correcting.tests | Confirming a step in doubt, and correcting a step's time. |
+| saving.tests, resuming.tests | When a batch saves, saves that fail, and what a restart finds or refuses. |
+| interruptions.tests | What a cancel or a deadline does to an action, a save or a reading. |
+| real_clock.tests | `SteadyClock`, with sleeps, corrections and restarts in any order. |
+| several_vats.tests | Batches that run at the same time. |
+| crashes.tests | A controller that's killed in its saves and actions, judged by what happened in the creamery. |
+| model.tests | Batches of up to 24 steps, compared with a plain model through every kind of call and failure. |
+
+Their shared helpers are in vat.tests and waiting.tests. test/importer.sh runs this page's examples in a new project, and compares the plans that are shown here. It also kills and restarts the controller that saves, runs it with a record that's missing, damaged or already there, and checks that a controller can't copy a batch or reach its actions.
