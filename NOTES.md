@@ -26,6 +26,6 @@ There are none.
 - A record takes the computer's time at its word, even if that has been set back since the controller started. So does a record from before `BatchClock` had `wall`, which can cut its gap short if it was saved after a sleep.
 - If the first save fails, there's no alert. If the save before an action fails, its step stays as it was, so a pH step needs another reading, and a retry has to be asked for again.
 - A save that fails may still have been written. So after a restart, a step can be in doubt although its action was never called.
-- Resuming needs an action for every step, even one that's done. If there are several reasons to refuse, it gives a damaged record first, then a missing action, and then a clock that's behind.
+- Resuming needs exactly the text that was saved, and an action for every step, even one that's done. If there are several reasons to refuse, it gives a damaged record first, then a missing action, and then a clock that's behind.
 - The alert for a step in doubt says when it last began, in the plan's hours and minutes.
 - A correction to the time that a step already has is accepted and saved like any other. The board gets a plan only if that has changed.

@@ -225,7 +225,7 @@ fn main() {
 }
 ```
 
-A batch saves at the start, before each action, after it, and after a confirmation or a correction. If the first save fails, the batch is refused. An action isn't called until the save before it has worked. Any other save that fails is tried again at each tick, reading or poll, so keep ticking while `batch.needs_saving()` is true, even once the batch has finished. The maker gets one alert while saves are failing.
+A batch saves at the start, before each action, after it, and after a confirmation or a correction. If the first save fails, the batch is refused. An action isn't called until the save before it has worked. If any other save fails, what happened still stands, and the save is tried again at each tick, reading or poll. So keep ticking while `batch.needs_saving()` is true, even once the batch has finished. The maker gets one alert while saves are failing.
 
 ### A step in doubt
 
@@ -320,7 +320,7 @@ test "a step waits while the disk is full" with cheesemake {
 
 **Saving**
 - A batch that saves has done so by the time that it starts. An action is called only if the last save worked, and said that this step had begun.
-- In every record, a step that was done is still done, and at no earlier a time. No record has a step waiting whose action was called, or has one done that neither succeeded nor was confirmed.
+- No record goes back on a step that was done. None has a step waiting whose action was called, or has one done that neither succeeded nor was confirmed.
 - After each call, the batch's outcomes so far have been saved, or `needs_saving` is true. An accepted correction tries one save with the new time, and `needs_saving` is then true exactly if that failed.
 - A record has the batch's times, all moved by the difference between `wall` and `now`. If it's unchanged, it reads back as exactly what was saved.
 
